@@ -1,3 +1,74 @@
 // Picks a few items from many, by repeatedly taking the one that adds most to a score.
 
 pub module
+
+// `index` is a position in the list of candidates, and `gain` is what that candidate added to the
+// picks before it.
+pub data Pick<Gain> { index: Size, gain: Gain }
+
+// The picks in the order that they were made, and the state with all of them added.
+pub data Selection<State, Gain> { picks: List<Pick<Gain>>, state: State }
+
+// Picks up to `limit` candidates, each time the one that gains most, or the earliest of those that
+// tie. `gain` measures what a candidate would add to a state, and `add` adds it.
+//
+// A candidate's gain must never rise as others are added, since an earlier gain is trusted as an
+// upper bound. A failure of `gain` or `add` ends the selection, and is passed on.
+pub fn select<Item, State: Owned, Gain: Ordered + Plain, E>(
+  candidates: [Item],
+  limit: Size,
+  take start: State,
+  gain: fn(State, Item) -> Gain fails E,
+  add: fn(edit State, Item) fails E,
+) -> Selection<State, Gain> fails E {
+  var state = start, picks = List<Pick<Gain>>(), bounds = Heap<Bound<Gain>>()
+  for round in 0..limit {
+    if round == 0 {
+      bounds = measure_all(candidates.size, index => gain(state, candidates[index]))
+    }
+
+    pick = pop_best(edit bounds, round, index => gain(state, candidates[index])) else break
+    add(edit state, candidates[pick.index])
+    picks.push(pick)
+  }
+
+  Selection { picks, state }
+}
+
+// A remaining candidate's latest gain. It's exact in the round that measured it, and an upper bound
+// in later ones. A round makes one pick.
+type Bound<Gain> { index: Size, gain: Gain, round: Size }
+
+// Breaking ties here, and not only among exact gains, means that an earlier candidate whose old
+// gain ties with the leader is measured again before the leader is picked.
+fn outranks<Gain: Ordered + Plain>(a: Bound<Gain>, b: Bound<Gain>) -> Bool {
+  a.gain > b.gain or (a.gain == b.gain and a.index < b.index)
+}
+
+fn measure_all<Gain: Ordered + Plain, E>(
+  count: Size,
+  measure: fn(Size) -> Gain fails E,
+) -> Heap<Bound<Gain>> fails E {
+  var bounds = List<Bound<Gain>>()
+  for index in 0..count { bounds.push(Bound { index, gain: measure(index), round: 0 }) }
+  Heap.of(bounds, outranks)
+}
+
+// Measures the leader again until one leads with an exact gain, which no other can then beat.
+fn pop_best<Gain: Ordered + Plain, E>(
+  edit bounds: Heap<Bound<Gain>>,
+  round: Size,
+  measure: fn(Size) -> Gain fails E,
+) -> Pick<Gain>? fails E {
+  loop {
+    leader = try bounds.peek()
+    index = leader.index
+    if leader.round == round {
+      pick = Pick { index, gain: leader.gain }
+      bounds.pop(outranks)
+      return pick
+    }
+
+    bounds.replace_first(Bound { index, gain: measure(index), round }, outranks)
+  }
+}

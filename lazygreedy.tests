@@ -1,0 +1,75 @@
+// In these tests a candidate is a word, and the score is the number of different letters covered.
+fn new_letters(covered: Set<u8>, word: Str) -> Int {
+  Set.of(word.bytes).count(letter => not covered.has(letter))
+}
+
+fn cover(edit covered: Set<u8>, word: Str) { covered.extend(word.bytes) }
+
+fn as_pairs<Gain: Plain>(picks: [Pick<Gain>]) -> List<(Int, Gain)> {
+  picks.map(pick => (Int(pick.index), pick.gain))
+}
+
+fn pick_words(words: [Str], limit: Size) -> List<(Int, Int)> {
+  as_pairs(select(words, limit, Set<u8>(), new_letters, cover).picks)
+}
+
+test "picks come in order, each with what it added to those before it" {
+  expect pick_words(["abc", "abcd", "de", "efg"], 3) == [(1, 4), (3, 3), (0, 0)]
+}
+
+test "a tie goes to the earlier candidate" {
+  expect pick_words(["ab", "cd", "ef"], 3) == [(0, 2), (1, 2), (2, 2)]
+}
+
+test "a tie goes to the earlier candidate even if a later one used to gain more" {
+  expect pick_words(["xy", "abzw", "abcde"], 2) == [(2, 5), (0, 2)]
+}
+
+test "a limit beyond the candidates picks each of them once" {
+  expect pick_words(["a", "a"], 1 << 56) == [(0, 1), (1, 0)]
+  expect pick_words([], 5) == []
+}
+
+test "gains count from the starting state, and the final state has every pick" {
+  words: List<Str> = ["abc", "de", "cf"]
+  selection = select(words, 2, Set.of("ab".bytes), new_letters, cover)
+  expect as_pairs(selection.picks) == [(1, 2), (2, 2)]
+  expect selection.state == Set.of("abcdef".bytes)
+}
+
+// Lists the words that a selection measures, in order.
+fn measured_words(words: [Str], limit: Size) -> List<Text> {
+  var measured = List<Text>()
+  _ = select(words, limit, Set<u8>(), (covered, word) => {
+    measured.push(word)
+    new_letters(covered, word)
+  }, cover)
+
+  measured
+}
+
+test "only candidates that could still win are measured again" {
+  words: List<Str> = ["abcde", "abcf", "xyz", "q"]
+  expect measured_words(words, 0) == []
+  expect measured_words(words, 1) == ["abcde", "abcf", "xyz", "q"]
+  expect measured_words(words, 2) == ["abcde", "abcf", "xyz", "q", "abcf", "xyz"]
+}
+
+type Broken = in_gain | in_add
+
+test "a failure of either function is passed on" {
+  broken = each(Broken.all)
+  expect select(
+    [1, 2],
+    2,
+    0,
+    (total, n) => {
+      if total > 0 and broken is :in_gain { fail broken }
+      n
+    },
+    (edit total, n) => {
+      if broken is :in_add { fail broken }
+      total += n
+    },
+  ) fails problem and problem == broken
+}
