@@ -1,0 +1,108 @@
+// Compares the package with plain greedy selection and with the best possible choice, on generated
+// problems. A candidate is a sensor, and each site scores the best reading that any sensor gives
+// it. That score is non-negative, never falls and has diminishing returns.
+import lazygreedy { Pick, select }
+
+// There are few readings, so that ties are common.
+type Reading = Int where 0 <= it <= 4
+type Readings = [Reading; 5]
+type Limit = Int where 0 <= it <= 12
+
+const no_readings: Readings = [0; 5]
+
+fn score(readings: Readings) -> Int { readings.sum(reading => Int(reading)) }
+
+fn add(edit best: Readings, sensor: Readings) {
+  for site, reading in sensor { best[site] = max(best[site], reading) }
+}
+
+fn gain(best: Readings, sensor: Readings) -> Int {
+  var after = copy best
+  add(edit after, sensor)
+  score(after) - score(best)
+}
+
+// Measures every remaining candidate for each pick.
+fn plain_greedy(sensors: [Readings], limit: Size, start: Readings) -> List<Pick<Int>> {
+  var state = start, picks = List<Pick<Int>>()
+  while picks.size < limit {
+    var best: Pick<Int>? = none
+    for index, sensor in sensors {
+      if picks.any(pick => pick.index == index) { continue }
+      if best is some(leader) and leader.gain >= gain(state, sensor) { continue }
+      best = Pick { index, gain: gain(state, sensor) }
+    }
+
+    pick = best else break
+    add(edit state, sensors[pick.index])
+    picks.push(pick)
+  }
+
+  picks
+}
+
+// Tries every choice of up to `limit` sensors.
+fn best_possible(sensors: [Readings], limit: Int, state: Readings) -> Int {
+  if limit == 0 or sensors.is_empty() { return score(state) }
+  var with_first = copy state
+  add(edit with_first, sensors[0])
+  max(best_possible(sensors[1..], limit - 1, with_first), best_possible(sensors[1..], limit, state))
+}
+
+test "it picks what plain greedy would" (sensors: List<Readings>, limit: Limit, start: Readings) {
+  selection = select(sensors, limit, start, gain, add)
+  expect selection.picks == plain_greedy(sensors, limit, start)
+  expect score(selection.state) == score(start) + selection.picks.sum(pick => pick.gain)
+}
+
+test "raising the limit only extends the list" (sensors: List<Readings>, limit: Limit) {
+  all = select(sensors, sensors.size, no_readings, gain, add).picks
+  expect select(sensors, limit, no_readings, gain, add).picks == all.first_items(limit)
+}
+
+test "it reaches 63 percent of the best possible" (sensors: [Readings; 9], limit: Limit) {
+  reached = score(select(sensors, limit, no_readings, gain, add).state)
+  expect 100 * reached >= 63 * best_possible(sensors, limit, no_readings)
+}
+
+data Measurement { round: Size, index: Size, gain: Int }
+
+test "every measurement is needed" (sensors: List<Readings>, limit: Limit) {
+  var log = List<Measurement>()
+  picks = select(
+    List.filled_by(sensors.size, index => index),
+    limit,
+    List<Int>(),
+    (added, index) => {
+      var state = no_readings
+      for earlier in added { add(edit state, sensors[earlier]) }
+      log.push(Measurement { round: added.size, index, gain: gain(state, sensors[index]) })
+      gain(state, sensors[index])
+    },
+    (edit added, index) => added.push(index),
+  ).picks
+
+  for at, measured in log {
+    expect measured.round < picks.size
+    expect not picks[..measured.round].any(pick => pick.index == measured.index)
+
+    // Its last gain came from an earlier round, and would have won this one.
+    previous = log[..at].last_where(other => other.index == measured.index) else continue
+    winner = picks[measured.round]
+    expect previous.round < measured.round
+    expect (previous.gain, -previous.index) >= (winner.gain, -winner.index)
+  }
+}
+
+// This score meets none of the conditions, since its gains rise, fall and go below zero.
+fn erratic_gain(round: Int, gains: [i8; 4]) -> i8 { gains[round % 4] }
+
+test "any score gets distinct picks with their true gains" (items: List<[i8; 4]>, limit: Limit) {
+  picks = select(items, limit, 0, erratic_gain, (edit round, _) => round += 1).picks
+  expect picks.size == min(limit, items.size)
+  expect Set.of(picks.map(pick => pick.index)).size == picks.size
+  for round, pick in picks { expect pick.gain == erratic_gain(round, items[pick.index]) }
+
+  all = select(items, items.size, 0, erratic_gain, (edit round, _) => round += 1).picks
+  expect picks == all.first_items(limit)
+}
