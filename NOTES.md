@@ -10,3 +10,6 @@
 4. Raising the limit only extends the list.
 5. A candidate is measured at most once for each pick, never after it's picked, and only while its last gain could still win.
 6. If my score is non-negative, never falls and has diminishing returns, the picks reach at least 63 percent of the best possible.
+
+## Other rules
+- A gain that is seen to rise is not an error, since rounding can cause that. The new measurement is used.

@@ -9,6 +9,13 @@ pub data Pick<Gain> { index: Size, gain: Gain }
 // The picks in the order that they were made, and the state with all of them added.
 pub data Selection<State, Gain> { picks: List<Pick<Gain>>, state: State }
 
+// The gain of the candidate at `index` was NaN, so there's no telling which candidate is best.
+pub data NotANumber { index: Size }
+
+NotANumber is Shown {
+  fn text(self) -> Text { "the gain of candidate {@index} isn't a number" }
+}
+
 // Picks up to `limit` candidates, each time the one that gains most, or the earliest of those that
 // tie. `gain` measures what a candidate would add to a state, and `add` adds it.
 //
@@ -20,7 +27,7 @@ pub fn select<Item, State: Owned, Gain: Ordered + Plain, E>(
   take start: State,
   gain: fn(State, Item) -> Gain fails E,
   add: fn(edit State, Item) fails E,
-) -> Selection<State, Gain> fails E {
+) -> Selection<State, Gain> fails NotANumber | E {
   var state = start, picks = List<Pick<Gain>>(), bounds = Heap<Bound<Gain>>()
   for round in 0..limit {
     if round == 0 {
@@ -37,7 +44,13 @@ pub fn select<Item, State: Owned, Gain: Ordered + Plain, E>(
 
 // A remaining candidate's latest gain. It's exact in the round that measured it, and an upper bound
 // in later ones. A round makes one pick.
-type Bound<Gain> { index: Size, gain: Gain, round: Size }
+type Bound<Gain: Ordered + Plain> { index: Size, gain: Gain, round: Size }
+
+fn Bound.new(index: Size, gain: Gain, round: Size) -> Bound<Gain> fails NotANumber {
+  // Only NaN differs from itself. In the heap, it could hide the best candidate.
+  if gain != gain { fail NotANumber { index } }
+  Bound { index, gain, round }
+}
 
 // Breaking ties here, and not only among exact gains, means that an earlier candidate whose old
 // gain ties with the leader is measured again before the leader is picked.
@@ -48,9 +61,9 @@ fn outranks<Gain: Ordered + Plain>(a: Bound<Gain>, b: Bound<Gain>) -> Bool {
 fn measure_all<Gain: Ordered + Plain, E>(
   count: Size,
   measure: fn(Size) -> Gain fails E,
-) -> Heap<Bound<Gain>> fails E {
+) -> Heap<Bound<Gain>> fails NotANumber | E {
   var bounds = List<Bound<Gain>>()
-  for index in 0..count { bounds.push(Bound { index, gain: measure(index), round: 0 }) }
+  for index in 0..count { bounds.push(Bound.new(index, measure(index), 0)) }
   Heap.of(bounds, outranks)
 }
 
@@ -59,7 +72,7 @@ fn pop_best<Gain: Ordered + Plain, E>(
   edit bounds: Heap<Bound<Gain>>,
   round: Size,
   measure: fn(Size) -> Gain fails E,
-) -> Pick<Gain>? fails E {
+) -> Pick<Gain>? fails NotANumber | E {
   loop {
     leader = try bounds.peek()
     index = leader.index
@@ -69,6 +82,6 @@ fn pop_best<Gain: Ordered + Plain, E>(
       return pick
     }
 
-    bounds.replace_first(Bound { index, gain: measure(index), round }, outranks)
+    bounds.replace_first(Bound.new(index, measure(index), round), outranks)
   }
 }

@@ -71,5 +71,27 @@ test "a failure of either function is passed on" {
       if broken is :in_add { fail broken }
       total += n
     },
-  ) fails problem and problem == broken
+  ) fails Broken(problem) and problem == broken
+}
+
+// Each candidate lists its gain in the first round and in the second.
+fn pick_floats(gains: [[F64; 2]]) -> List<(Int, F64)> {
+  as_pairs(select(gains, 2, 0, (round, row) => row[round], (edit round, _) => round += 1).picks)
+}
+
+test "a gain that isn't a number is refused, whenever it's measured" {
+  nan = 0.0 / 0.0
+  expect pick_floats([[2.0, 2.0], [nan, 1.0]]) fails NotANumber { index: 1 }
+  expect pick_floats([[1.0, nan], [2.0, 2.0]]) fails NotANumber { index: 0 }
+  expect "{NotANumber { index: 7 }}" == "the gain of candidate 7 isn't a number"
+}
+
+test "infinite gains and both zeros are ranked like other numbers" {
+  huge = F64.infinity()
+  expect pick_floats([[1.0, 1.0], [huge, huge], [huge, 0.5]]) == [(1, huge), (0, 1.0)]
+  expect pick_floats([[-huge, -huge], [-0.0, -0.0], [0.0, 0.0]]) == [(1, 0.0), (2, 0.0)]
+}
+
+test "a gain that rises by a rounding error is reported as it was measured" {
+  expect pick_floats([[1.0, 1.0], [0.3, 0.1 + 0.2]]) == [(0, 1.0), (1, 0.1 + 0.2)]
 }
