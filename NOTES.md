@@ -1,7 +1,7 @@
 # Notes
 
 ## Open questions about the spec
-- Should picking go on once nothing gains anything? Plain greedy selection does, so this does too.
+- Should picking go on once nothing gains anything? Plain greedy selection does, so this does too, unless the caller passes `cutoff: 0`.
 
 ## Rules that must always hold
 1. If my score has diminishing returns, I get exactly the picks of plain greedy selection, and a tie goes to the earlier candidate.

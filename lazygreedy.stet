@@ -21,20 +21,26 @@ NotANumber is Shown {
 //
 // A candidate's gain must never rise as others are added, since an earlier gain is trusted as an
 // upper bound. A failure of `gain` or `add` ends the selection, and is passed on.
+//
+// With a `cutoff`, it stops once no candidate gains more than that. So `cutoff: 0` leaves out the
+// picks that would add nothing.
 pub fn select<Item, State: Owned, Gain: Ordered + Plain, E>(
   candidates: [Item],
   limit: Size,
   take start: State,
   gain: fn(State, Item) -> Gain fails E,
   add: fn(edit State, Item) fails E,
+  cutoff: Gain? = none,
 ) -> Selection<State, Gain> fails NotANumber | E {
+  require cutoff == cutoff  // It can't be NaN.
+
   var state = start, picks = List<Pick<Gain>>(), bounds = Heap<Bound<Gain>>()
   for round in 0..limit {
     if round == 0 {
       bounds = measure_all(candidates.size, index => gain(state, candidates[index]))
     }
 
-    pick = pop_best(edit bounds, round, index => gain(state, candidates[index])) else break
+    pick = pop_best(edit bounds, round, cutoff, index => gain(state, candidates[index])) else break
     add(edit state, candidates[pick.index])
     picks.push(pick)
   }
@@ -68,13 +74,17 @@ fn measure_all<Gain: Ordered + Plain, E>(
 }
 
 // Measures the leader again until one leads with an exact gain, which no other can then beat.
+// Returns none if no candidate is left that could gain more than the cutoff.
 fn pop_best<Gain: Ordered + Plain, E>(
   edit bounds: Heap<Bound<Gain>>,
   round: Size,
+  cutoff: Gain?,
   measure: fn(Size) -> Gain fails E,
 ) -> Pick<Gain>? fails NotANumber | E {
   loop {
     leader = try bounds.peek()
+    if cutoff is some(too_little) and leader.gain <= too_little { return none }
+
     index = leader.index
     if leader.round == round {
       pick = Pick { index, gain: leader.gain }

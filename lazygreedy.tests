@@ -9,8 +9,8 @@ fn as_pairs<Gain: Plain>(picks: [Pick<Gain>]) -> List<(Int, Gain)> {
   picks.map(pick => (Int(pick.index), pick.gain))
 }
 
-fn pick_words(words: [Str], limit: Size) -> List<(Int, Int)> {
-  as_pairs(select(words, limit, Set<u8>(), new_letters, cover).picks)
+fn pick_words(words: [Str], limit: Size, cutoff: Int? = none) -> List<(Int, Int)> {
+  as_pairs(select(words, limit, Set<u8>(), new_letters, cover, cutoff).picks)
 }
 
 test "picks come in order, each with what it added to those before it" {
@@ -38,12 +38,12 @@ test "gains count from the starting state, and the final state has every pick" {
 }
 
 // Lists the words that a selection measures, in order.
-fn measured_words(words: [Str], limit: Size) -> List<Text> {
+fn measured_words(words: [Str], limit: Size, cutoff: Int? = none) -> List<Text> {
   var measured = List<Text>()
   _ = select(words, limit, Set<u8>(), (covered, word) => {
     measured.push(word)
     new_letters(covered, word)
-  }, cover)
+  }, cover, cutoff)
 
   measured
 }
@@ -53,6 +53,17 @@ test "only candidates that could still win are measured again" {
   expect measured_words(words, 0) == []
   expect measured_words(words, 1) == ["abcde", "abcf", "xyz", "q"]
   expect measured_words(words, 2) == ["abcde", "abcf", "xyz", "q", "abcf", "xyz"]
+}
+
+test "a cutoff leaves out the picks that gain no more than it" {
+  words: List<Str> = ["abc", "abcd", "de", "efg"]
+  expect pick_words(words, 4, cutoff: 0) == [(1, 4), (3, 3)]
+  expect pick_words(words, 4, cutoff: 3) == [(1, 4)]
+  expect pick_words(words, 4, cutoff: 4) == []
+}
+
+test "a candidate that has fallen to the cutoff isn't measured again" {
+  expect measured_words(["abcd", "abc", "xy"], 3, cutoff: 2) == ["abcd", "abc", "xy", "abc"]
 }
 
 type Broken = in_gain | in_add

@@ -60,6 +60,13 @@ test "raising the limit only extends the list" (sensors: List<Readings>, limit: 
   expect select(sensors, limit, no_readings, gain, add).picks == all.first_items(limit)
 }
 
+test "a cutoff keeps just the picks that gain more" (sensors: List<Readings>, cutoff: Reading) {
+  all = plain_greedy(sensors, sensors.size, no_readings)
+  selection = select(sensors, sensors.size, no_readings, gain, add, cutoff: Int(cutoff))
+  expect selection.picks == all.filter(pick => pick.gain > cutoff)
+  expect score(selection.state) == selection.picks.sum(pick => pick.gain)
+}
+
 test "it reaches 63 percent of the best possible" (sensors: [Readings; 9], limit: Limit) {
   reached = score(select(sensors, limit, no_readings, gain, add).state)
   expect 100 * reached >= 63 * best_possible(sensors, limit, no_readings)
