@@ -34,8 +34,25 @@ pub fn select<Item, State: Owned, Gain: Ordered + Plain, E>(
 ) -> Selection<State, Gain> fails NotANumber | E {
   require cutoff == cutoff  // It can't be NaN.
 
+  select_until(candidates, limit, start, gain, add, _ => false, cutoff)
+}
+
+// Works like `select`, but also stops once the state is good enough, as when a target is reached.
+// `is_enough` is asked before anything is measured for each pick, including the first.
+pub fn select_until<Item, State: Owned, Gain: Ordered + Plain, E>(
+  candidates: [Item],
+  limit: Size,
+  take start: State,
+  gain: fn(State, Item) -> Gain fails E,
+  add: fn(edit State, Item) fails E,
+  is_enough: fn(State) -> Bool fails E,
+  cutoff: Gain? = none,
+) -> Selection<State, Gain> fails NotANumber | E {
+  require cutoff == cutoff  // It can't be NaN.
+
   var state = start, picks = List<Pick<Gain>>(), bounds = Heap<Bound<Gain>>()
   for round in 0..limit {
+    if is_enough(state) { break }
     if round == 0 {
       bounds = measure_all(candidates.size, index => gain(state, candidates[index]))
     }

@@ -66,6 +66,26 @@ test "a candidate that has fallen to the cutoff isn't measured again" {
   expect measured_words(["abcd", "abc", "xy"], 3, cutoff: 2) == ["abcd", "abc", "xy", "abc"]
 }
 
+test "it stops with the pick that reaches a target, and measures nothing after it" {
+  words: List<Str> = ["ab", "cde", "f"]
+  (target, expected_picks, expected_measurements) = each((0, 0, 0), (3, 1, 3), (4, 2, 4), (9, 3, 5))
+  var measurements = 0
+  selection = select_until(
+    words,
+    3,
+    Set<u8>(),
+    (covered, word) => {
+      measurements += 1
+      new_letters(covered, word)
+    },
+    cover,
+    covered => covered.size >= target,
+  )
+
+  expect as_pairs(selection.picks) == pick_words(words, expected_picks)
+  expect measurements == expected_measurements
+}
+
 type Broken = in_gain | in_add
 
 test "a failure of either function is passed on" {
@@ -105,4 +125,21 @@ test "infinite gains and both zeros are ranked like other numbers" {
 
 test "a gain that rises by a rounding error is reported as it was measured" {
   expect pick_floats([[1.0, 1.0], [0.3, 0.1 + 0.2]]) == [(0, 1.0), (1, 0.1 + 0.2)]
+}
+
+type NoData {}
+type NoRoom {}
+
+fn gain_or_fail(_total: Int, n: Int) -> Int {
+  if n < 0 { fail NoData {} } else { n }
+}
+
+fn add_or_fail(edit total: Int, n: Int) {
+  if n > 9 { fail NoRoom {} }
+  total += n
+}
+
+test "the functions can fail in different ways" {
+  expect select([1, -1], 1, 0, gain_or_fail, add_or_fail) fails NoData {}
+  expect select([1, 10], 1, 0, gain_or_fail, add_or_fail) fails NoRoom {}
 }
