@@ -5,6 +5,7 @@ part of lazygreedy
 // A remaining candidate's latest gain. It's exact in the round that measured it, and an upper bound
 // in later ones. A round makes one pick.
 type Bound<Gain: Ordered + Plain> { index: Size, gain: Gain, round: Size }
+  claim @gain == @gain
 
 fn Bound.new(index: Size, gain: Gain, round: Size) -> Bound<Gain> fails NotANumber {
   // Only NaN differs from itself. In the heap, it could hide the best candidate.
@@ -18,24 +19,81 @@ fn outranks<Gain: Ordered + Plain>(a: Bound<Gain>, b: Bound<Gain>) -> Bool {
   a.gain > b.gain or (a.gain == b.gain and a.index < b.index)
 }
 
-fn measure_all<Gain: Ordered + Plain, E>(
-  count: Size,
-  measure: fn(Size) -> Gain fails E,
+fn measure_all<Item, Gain: Ordered + Plain, E>(
+  candidates: [Item],
+  measure: fn(Item) -> Gain fails E,
 ) -> Heap<Bound<Gain>> fails NotANumber | E {
+  claim if succeeds {
+    result.size == candidates.size and is_heap(result.items(), outranks)
+  }
+
+  claim if succeeds {
+    every bound in result.items() { bound.index < candidates.size and bound.round == 0 }
+  }
+
+  claim if succeeds {
+    every index in 0..candidates.size { copies(result.items(), index) == 1 }
+  }
+
+  claim if succeeds {
+    every bound in result.items() { is_exact(bound, candidates, measure) }
+  }
+
   var bounds = List<Bound<Gain>>()
-  for index in 0..count { bounds.push(Bound.new(index, measure(index), 0)) }
+  for index in 0..candidates.size {
+    invariant bounds.size == index
+    invariant every bound in bounds { bound.index < index and bound.round == 0 }
+    invariant every other in 0..candidates.size {
+      copies(bounds, other) == if other < index { 1 } else { 0 }
+    }
+
+    invariant every bound in bounds { is_exact(bound, candidates, measure) }
+
+    bounds.push(Bound.new(index, measure(candidates[index]), 0))
+  }
+
   Heap.of(bounds, outranks)
+}
+
+spec fn copies<Gain: Ordered + Plain>(bounds: [Bound<Gain>], index: Int) -> Int {
+  bounds.count(bound => bound.index == index)
 }
 
 // Measures the leader again until one leads with an exact gain, which no other can then beat.
 // Returns none if no candidate is left that could gain more than the cutoff.
-fn pop_best<Gain: Ordered + Plain, E>(
+fn pop_best<Item, Gain: Ordered + Plain, E>(
   edit bounds: Heap<Bound<Gain>>,
   round: Size,
   cutoff: Gain?,
-  measure: fn(Size) -> Gain fails E,
+  candidates: [Item],
+  measure: fn(Item) -> Gain fails E,
 ) -> Pick<Gain>? fails NotANumber | E {
+  spec before = old bounds.items()
+
+  claim if succeeds and is_heap(before, outranks) { is_heap(bounds.items(), outranks) }
+  claim if succeeds { bounds.size == before.size - Int(result is not none) }
+  claim if succeeds and result is none and cutoff is none { before.size == 0 }
+  claim if succeeds {
+    every index: Size {
+      copies(bounds.items(), index) + Int(result?.index == index) == copies(before, index)
+    }
+  }
+
+  claim if succeeds {
+    every bound in bounds.items() { is_from(before, bound, round, candidates, measure) }
+  }
+
+  claim if succeeds and result is some(pick) {
+    is_from(before, Bound { index: pick.index, gain: pick.gain, round }, round, candidates, measure)
+  }
+
   loop {
+    invariant if is_heap(before, outranks) { is_heap(bounds.items(), outranks) }
+    invariant bounds.size == before.size
+    invariant every index: Size { copies(bounds.items(), index) == copies(before, index) }
+    invariant every bound in bounds.items() { is_from(before, bound, round, candidates, measure) }
+    decreases bounds.items().count(bound => bound.round != round)
+
     leader = try bounds.peek()
     if cutoff is some(too_little) and leader.gain <= too_little { return none }
 
@@ -46,6 +104,30 @@ fn pop_best<Gain: Ordered + Plain, E>(
       return pick
     }
 
-    bounds.replace_first(Bound.new(index, measure(index), round), outranks)
+    bounds.replace_first(Bound.new(index, measure(candidates[index]), round), outranks)
+  }
+}
+
+spec fn is_exact<Item, Gain: Ordered + Plain, E>(
+  bound: Bound<Gain>,
+  candidates: [Item],
+  measure: fn(Item) -> Gain fails E,
+) -> Bool {
+  bound.index < candidates.size
+    and measure(candidates[bound.index]) returns gain
+    and gain == bound.gain
+}
+
+// The bound is one of those `before`, or replaced one of them by a measurement in this round.
+spec fn is_from<Item, Gain: Ordered + Plain, E>(
+  before: [Bound<Gain>],
+  bound: Bound<Gain>,
+  round: Size,
+  candidates: [Item],
+  measure: fn(Item) -> Gain fails E,
+) -> Bool {
+  any other in before {
+    other.index == bound.index
+      and (other == bound or (bound.round == round and is_exact(bound, candidates, measure)))
   }
 }

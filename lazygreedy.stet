@@ -2,14 +2,19 @@
 
 pub module
 
-part bounds
+part bounds, rules
 
 // `index` is a position in the list of candidates, and `gain` is what that candidate added to the
 // picks before it.
 pub data Pick<Gain> { index: Size, gain: Gain }
 
 // The picks in the order that they were made, and the state with all of them added.
-pub data Selection<State, Gain> { picks: List<Pick<Gain>>, state: State }
+pub data Selection<State, Gain> {
+  picks: List<Pick<Gain>>,
+  state: State,
+  // The state before each pick, and then the final one. It's only for claims, and isn't stored.
+  history: ProofOnly<List<State>>,
+}
 
 // The gain of the candidate at `index` was NaN, so there's no telling which candidate is best.
 pub data NotANumber { index: Size }
@@ -36,6 +41,13 @@ pub fn select<Item, State: Owned, Gain: Ordered + Plain, E>(
 ) -> Selection<State, Gain> fails NotANumber | E {
   require cutoff == cutoff  // It can't be NaN.
 
+  claim if succeeds {
+    result.runs_from(old start) and result.has_true_gains(candidates, gain)
+  }
+
+  claim if succeeds { result.picks.size <= limit and result.has_no_repeats() }
+  claim if succeeds and cutoff is none { result.picks.size == min(limit, candidates.size) }
+
   select_until(candidates, limit, start, gain, add, _ => false, cutoff)
 }
 
@@ -52,17 +64,41 @@ pub fn select_until<Item, State: Owned, Gain: Ordered + Plain, E>(
 ) -> Selection<State, Gain> fails NotANumber | E {
   require cutoff == cutoff  // It can't be NaN.
 
-  var state = start, picks = List<Pick<Gain>>(), bounds = Heap<Bound<Gain>>()
-  for round in 0..limit {
-    if is_enough(state) { break }
-    if round == 0 {
-      bounds = measure_all(candidates.size, index => gain(state, candidates[index]))
-    }
-
-    pick = pop_best(edit bounds, round, cutoff, index => gain(state, candidates[index])) else break
-    add(edit state, candidates[pick.index])
-    picks.push(pick)
+  claim if succeeds {
+    result.runs_from(old start) and result.has_true_gains(candidates, gain)
   }
 
-  Selection { picks, state }
+  claim if succeeds { result.picks.size <= limit and result.has_no_repeats() }
+  claim if succeeds and cutoff is none {
+    result.picks.size == min(limit, candidates.size) or is_enough(result.state) returns true
+  }
+
+  var selection = Selection<State, Gain> { picks: [], history: proof_only([start]), state: start }
+  var bounds = Heap<Bound<Gain>>()
+  for round in 0..limit {
+    invariant selection.picks.size == round and selection.runs_from(old start)
+    invariant selection.has_no_repeats() and selection.has_true_gains(candidates, gain)
+    invariant every bound in bounds.items() {
+      bound.round < round and bound.index < candidates.size
+    }
+
+    invariant round == 0
+      or (is_heap(bounds.items(), outranks) and bounds.size == candidates.size - round)
+    invariant round == 0 or every index in 0..candidates.size {
+      copies(bounds.items(), index) == Int(selection.is_left(index, round))
+    }
+
+    if is_enough(selection.state) { break }
+    if round == 0 {
+      bounds = measure_all(candidates, item => gain(selection.state, item))
+    }
+
+    best = pop_best(edit bounds, round, cutoff, candidates, item => gain(selection.state, item))
+    pick = best else break
+    add(edit selection.state, candidates[pick.index])
+    selection.picks.push(pick)
+    selection.history = proof_only(selection.history + [selection.state])
+  }
+
+  selection
 }
