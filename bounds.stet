@@ -87,6 +87,15 @@ fn pop_best<Item, Gain: Ordered + Plain, E>(
     is_from(before, Bound { index: pick.index, gain: pick.gain, round }, round, candidates, measure)
   }
 
+  claim if succeeds and is_heap(before, outranks) {
+    every bound in bounds.items() {
+      match result {
+        some(pick) => beats(pick, bound.index, bound.gain)
+        none => cutoff is some(too_little) and bound.gain <= too_little
+      }
+    }
+  }
+
   loop {
     invariant if is_heap(before, outranks) { is_heap(bounds.items(), outranks) }
     invariant bounds.size == before.size

@@ -2,7 +2,7 @@
 
 pub module
 
-part bounds, rules
+part bounds, rules, proofs/rounds
 
 // `index` is a position in the list of candidates, and `gain` is what that candidate added to the
 // picks before it.
@@ -13,7 +13,7 @@ pub data Selection<State, Gain> {
   picks: List<Pick<Gain>>,
   state: State,
   // The state before each pick, and then the final one. It's only for claims, and isn't stored.
-  history: ProofOnly<List<State>>,
+  history: ProofOnly<List<Snapshot<State>>>,
 }
 
 // The gain of the candidate at `index` was NaN, so there's no telling which candidate is best.
@@ -47,6 +47,10 @@ pub fn select<Item, State: Owned, Gain: Ordered + Plain, E>(
 
   claim if succeeds { result.picks.size <= limit and result.has_no_repeats() }
   claim if succeeds and cutoff is none { result.picks.size == min(limit, candidates.size) }
+  claim if succeeds and result.gains_never_rose(candidates, gain) {
+    result.is_greedy(candidates, gain)
+      and (result.picks.size == limit or result.left_nothing_above(cutoff, candidates, gain))
+  }
 
   select_until(candidates, limit, start, gain, add, _ => false, cutoff)
 }
@@ -73,19 +77,32 @@ pub fn select_until<Item, State: Owned, Gain: Ordered + Plain, E>(
     result.picks.size == min(limit, candidates.size) or is_enough(result.state) returns true
   }
 
-  var selection = Selection<State, Gain> { picks: [], history: proof_only([start]), state: start }
+  claim if succeeds and result.gains_never_rose(candidates, gain) {
+    result.is_greedy(candidates, gain)
+  }
+
+  claim if succeeds and result.gains_never_rose(candidates, gain) {
+    result.picks.size == limit
+      or is_enough(result.state) returns true
+      or result.left_nothing_above(cutoff, candidates, gain)
+  }
+
+  var selection = Selection<State, Gain> {
+    picks: [],
+    history: proof_only([Snapshot { state: start }]),
+    state: start,
+  }
+
   var bounds = Heap<Bound<Gain>>()
   for round in 0..limit {
     invariant selection.picks.size == round and selection.runs_from(old start)
     invariant selection.has_no_repeats() and selection.has_true_gains(candidates, gain)
-    invariant every bound in bounds.items() {
-      bound.round < round and bound.index < candidates.size
-    }
-
-    invariant round == 0
-      or (is_heap(bounds.items(), outranks) and bounds.size == candidates.size - round)
-    invariant round == 0 or every index in 0..candidates.size {
-      copies(bounds.items(), index) == Int(selection.is_left(index, round))
+    invariant round == 0 or is_heap(bounds.items(), outranks)
+    invariant round == 0 or selection.is_tracked_by(bounds.items(), candidates.size)
+    invariant every bound in bounds.items() { bound.round < round }
+    invariant if selection.gains_never_rose(candidates, gain) {
+      selection.is_greedy(candidates, gain)
+        and selection.is_bounded_by(bounds.items(), candidates, gain)
     }
 
     if is_enough(selection.state) { break }
@@ -93,11 +110,19 @@ pub fn select_until<Item, State: Owned, Gain: Ordered + Plain, E>(
       bounds = measure_all(candidates, item => gain(selection.state, item))
     }
 
+    spec before = selection
+    spec bounds_before = bounds.items()
     best = pop_best(edit bounds, round, cutoff, candidates, item => gain(selection.state, item))
+    proof bounds_cover_the_rest(before, bounds_before, bounds.items(), best, candidates.size)
+    prove if before.gains_never_rose(candidates, gain) {
+      before.is_bounded_by(bounds.items(), candidates, gain)
+    }
+
     pick = best else break
     add(edit selection.state, candidates[pick.index])
     selection.picks.push(pick)
-    selection.history = proof_only(selection.history + [selection.state])
+    selection.history = proof_only(selection.history + [Snapshot { state: selection.state }])
+    proof pick_keeps_the_rules(before, selection, pick, bounds.items(), candidates, gain)
   }
 
   selection

@@ -2,11 +2,23 @@
 
 part of lazygreedy
 
+// A state in a selection's history. The record tells proofs that it's one that code could hold.
+pub data Snapshot<State> { state: State }
+
+// What `gain` returns, or none if it fails. To a proof, it's also none if `gain` panics.
+fn outcome<State, Item, Gain: Plain, E>(
+  gain: fn(State, Item) -> Gain fails E,
+  state: State,
+  item: Item,
+) -> Gain? {
+  gain(state, item) catch _ { return none }
+}
+
 // The history begins with the starting state, gains one for each pick, and ends with the final one.
 spec fn Selection.runs_from(self, start: State) -> Bool {
   @history.size == @picks.size + 1
-    and identical(@history[0], start)
-    and identical(@history[@picks.size], @state)
+    and identical(@history[0].state, start)
+    and identical(@history[@picks.size].state, @state)
 }
 
 // The candidate wasn't picked before this round.
@@ -26,7 +38,57 @@ spec fn Selection.has_true_gains<State, Gain: Ordered + Plain, Item, E>(
 ) -> Bool {
   @picks.size < @history.size and every round, pick in @picks {
     pick.index < candidates.size
-      and gain(@history[round], candidates[pick.index]) returns measured
+      and gain(@history[round].state, candidates[pick.index]) returns measured
       and measured == pick.gain
+  }
+}
+
+// Diminishing returns, as far as this selection could tell: no pick raised the gain of a candidate
+// that was left, whether or not that was measured.
+spec fn Selection.gains_never_rose<State, Gain: Ordered + Plain, Item, E>(
+  self,
+  candidates: [Item],
+  gain: fn(State, Item) -> Gain fails E,
+) -> Bool {
+  every round in 1..@history.size {
+    every index, item in candidates {
+      if @is_left(index, round) and outcome(gain, @history[round].state, item) is some(later) {
+        outcome(gain, @history[round - 1].state, item) is some(earlier) and later <= earlier
+      }
+    }
+  }
+}
+
+// Plain greedy selection: each pick beats every candidate that was left after it.
+spec fn Selection.is_greedy<State, Gain: Ordered + Plain, Item, E>(
+  self,
+  candidates: [Item],
+  gain: fn(State, Item) -> Gain fails E,
+) -> Bool {
+  @picks.size < @history.size and every round, pick in @picks {
+    every index, item in candidates {
+      if @is_left(index, round + 1) and outcome(gain, @history[round].state, item) is some(rival) {
+        beats(pick, index, rival)
+      }
+    }
+  }
+}
+
+// The pick gains more than the candidate at `index`, or as much and doesn't come after it.
+spec fn beats<Gain: Ordered + Plain>(pick: Pick<Gain>, index: Int, gain: Gain) -> Bool {
+  if pick.index <= index { pick.gain >= gain } else { pick.gain > gain }
+}
+
+// Any candidates that are left gain no more than the cutoff.
+spec fn Selection.left_nothing_above<State, Gain: Ordered + Plain, Item, E>(
+  self,
+  cutoff: Gain?,
+  candidates: [Item],
+  gain: fn(State, Item) -> Gain fails E,
+) -> Bool {
+  every index, item in candidates {
+    if @is_left(index, @picks.size) and outcome(gain, @state, item) is some(rival) {
+      cutoff is some(too_little) and rival <= too_little
+    }
   }
 }
