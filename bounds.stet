@@ -5,7 +5,7 @@ part of lazygreedy
 // A remaining candidate's latest gain. It's exact in the round that measured it, and an upper bound
 // in later ones. A round makes one pick.
 type Bound<Gain: Ordered + Plain> { index: Size, gain: Gain, round: Size }
-  claim @gain == @gain
+  claim @gain == @gain  // It's never NaN.
 
 fn Bound.new(index: Size, gain: Gain, round: Size) -> Bound<Gain> fails NotANumber {
   // Only NaN differs from itself. In the heap, it could hide the best candidate.
@@ -40,17 +40,7 @@ fn measure_all<Item, Gain: Ordered + Plain, E>(
   }
 
   var bounds = List<Bound<Gain>>()
-  for index in 0..candidates.size {
-    invariant bounds.size == index
-    invariant every bound in bounds { bound.index < index and bound.round == 0 }
-    invariant every other in 0..candidates.size {
-      copies(bounds, other) == if other < index { 1 } else { 0 }
-    }
-
-    invariant every bound in bounds { is_exact(bound, candidates, measure) }
-
-    bounds.push(Bound.new(index, measure(candidates[index]), 0))
-  }
+  for index in 0..candidates.size { bounds.push(Bound.new(index, measure(candidates[index]), 0)) }
 
   Heap.of(bounds, outranks)
 }

@@ -96,6 +96,8 @@ pub fn select_until<Item, State: Owned, Gain: Ordered + Plain, E>(
   var bounds = Heap<Bound<Gain>>()
   for round in 0..limit {
     invariant selection.picks.size == round and selection.runs_from(old start)
+
+    // The rules hold for the picks so far, and the heap has a bound for each candidate that's left.
     invariant selection.has_no_repeats() and selection.has_true_gains(candidates, gain)
     invariant round == 0 or is_heap(bounds.items(), outranks)
     invariant round == 0 or selection.is_tracked_by(bounds.items(), candidates.size)

@@ -51,8 +51,6 @@ proof fn bounds_cover_the_rest<State, Gain: Ordered + Plain>(
       any bound in after { bound.index == index }
     }
   }
-
-  prove every bound in after { copies(after, bound.index) > 0 }
 }
 
 // Adding a pick that beats every bound keeps the selection greedy, and keeps the bounds sound.
@@ -95,11 +93,5 @@ proof fn pick_keeps_the_rules<State, Gain: Ordered + Plain, Item, E>(
   claim if after.gains_never_rose(candidates, gain)
       and before.is_bounded_by(bounds, candidates, gain) {
     after.is_bounded_by(bounds, candidates, gain)
-  }
-
-  prove every index in 0..candidates.size {
-    every earlier in 0..=round {
-      after.is_left(index, earlier) == before.is_left(index, earlier)
-    }
   }
 }
