@@ -1,2 +1,70 @@
 # lazygreedy
-Picks a few representative or covering items under a score with diminishing returns.
+Picks a few representative or covering items from many, such as sentences for a summary or places for sensors. It repeatedly takes the candidate that adds most to your score. Earlier gains serve as upper bounds, so only the candidates that could still win are measured again.
+
+Add it to a project with `stet add PATH_TO_THIS_FOLDER local/lazygreedy`. This program picks the sentences that cover the most words:
+
+```stet
+import local/lazygreedy
+
+fn new_words(covered: Set<Text>, sentence: Str) -> Int {
+  Set<Text>.of(sentence.words().map(word => "{word}")).count(word => not covered.has(word))
+}
+
+fn cover(edit covered: Set<Text>, sentence: Str) {
+  for word in sentence.words() { covered.add(word) }
+}
+
+fn main() {
+  sentences: List<Str> = ["the river rose", "the river rose all night", "the bridge is shut"]
+  summary = lazygreedy.select(sentences, 3, Set<Text>(), new_words, cover, cutoff: 0)
+  for pick in summary.picks { Console.print("+{pick.gain} {sentences[pick.index]}") }
+}
+```
+```text
++5 the river rose all night
++3 the bridge is shut
+```
+
+demo/main.stet places sensors on a water main, with float gains. Build and run it with `stet build demo/main.stet -o tmp/demo && tmp/demo`.
+
+## The calls
+    select(candidates, limit, start, gain, add, cutoff = none)
+    select_until(candidates, limit, start, gain, add, is_enough, cutoff = none)
+
+| Parameter | What it is |
+|-|-|
+| `candidates` | A list of any type. Each is picked at most once. |
+| `limit` | The most picks to make. It may be 0, or more than there are candidates. |
+| `start` | The starting state, of any type that holds no borrows. |
+| `gain(state, candidate)` | What the candidate would add to the score: an integer, a float or another plain ordered value. |
+| `add(edit state, candidate)` | Adds a pick to the state. |
+| `cutoff` | Stops once no candidate gains more than this. Without one, it goes on picking even at a gain of zero or less. |
+| `is_enough(state)` | Stops once this is true, as when a target is reached. It's asked before each pick. |
+
+Both return a `Selection`. Its `picks` are in order, each with the candidate's `index` and its `gain`, and its `state` has all of them added.
+
+If one of your functions fails, the call fails in the same way. It fails with `NotANumber { index }` if a gain that it measures is NaN. A cutoff that's NaN panics.
+
+## What your score has to do
+It has to have diminishing returns: a candidate's gain never rises as others are added. Then you get exactly what plain greedy selection would pick, with ties going to the earlier candidate. If the score is also non-negative and never falls, the picks reach at least 63 percent of the best that's possible within the limit, unless you stop early.
+
+**The package can't verify those conditions.** If a gain does rise, it may miss the best candidate without noticing. Float rounding can make a gain rise very slightly, most often when it's the difference of two totals, and a near tie may then go the other way. Use integers if that matters.
+
+## What it costs
+The first pick measures every candidate. Each later one takes at least one measurement, and at worst one for each remaining candidate. Apart from your functions, a measurement takes O(log n) time, and a candidate takes a few words of memory. Ranking all of a million candidates with fixed gains takes about a second.
+
+## What's proved
+These are proved for calls that return, with Int and F64 gains, and any `gain` and `add` that have no side effects. The proofs take the candidates and the state to be Ints, though the code never looks inside either.
+- No candidate is picked twice, and the limit is never passed. Without a cutoff, there are only fewer picks if the candidates run out or `is_enough` says so.
+- Each pick's gain is its gain in the state just before it was added.
+- If no pick raises a remaining candidate's gain, each pick gains most of those that were left, and is the earliest of any that tie. A cutoff then never stops it while a candidate gains more.
+
+These are only tested, most of them on generated problems, against plain greedy selection or a search of every choice:
+- Each pick, and nothing else, is passed to `add`.
+- Raising the limit only extends the list.
+- The picks reach 63 percent of the best possible. That's the known bound for greedy selection (Nemhauser, Wolsey and Fisher, 1978).
+- A candidate is measured at most once for each pick, and only while it could still win.
+- It makes no pick at or below the cutoff, or after `is_enough`.
+- It fails only for a NaN or a failure of yours.
+
+Indexes into the candidates are also checked at run time.
