@@ -86,6 +86,15 @@ test "it stops with the pick that reaches a target, and measures nothing after i
   expect measurements == expected_measurements
 }
 
+test "with a target and a cutoff, whichever comes first stops it" {
+  words: List<Str> = ["ab", "cde", "f"]
+  (target, cutoff, expected_picks) = each((0, 0, 0), (3, 0, 1), (5, 1, 2), (9, 2, 1), (9, 3, 0))
+  selection =
+    select_until(words, 3, Set<u8>(), new_letters, cover, covered => covered.size >= target, cutoff)
+
+  expect as_pairs(selection.picks) == pick_words(words, expected_picks)
+}
+
 type Broken = in_gain | in_add
 
 test "a failure of either function is passed on" {

@@ -1,12 +1,14 @@
 // Compares the package with plain greedy selection and with the best possible choice, on generated
 // problems. A candidate is a sensor, and each site scores the best reading that any sensor gives
 // it. That score is non-negative, never falls and has diminishing returns.
-import lazygreedy { Pick, select }
+import lazygreedy { Pick, select, select_until }
 
 // There are few readings, so that ties are common.
 type Reading = Int where 0 <= it <= 4
 type Readings = [Reading; 5]
 type Limit = Int where 0 <= it <= 12
+type Target = Int where 0 <= it <= 21  // No score reaches the last one.
+type Cutoff = Int where -1 <= it <= 8
 
 const no_readings: Readings = [0; 5]
 
@@ -65,6 +67,33 @@ test "a cutoff keeps just the picks that gain more" (sensors: List<Readings>, cu
   selection = select(sensors, sensors.size, no_readings, gain, add, cutoff: Int(cutoff))
   expect selection.picks == all.filter(pick => pick.gain > cutoff)
   expect score(selection.state) == selection.picks.sum(pick => pick.gain)
+}
+
+test "it stops at the limit, the target or the cutoff, whichever comes first" (
+  sensors: List<Readings>,
+  limit: Limit,
+  start: Readings,
+  target: Target,
+  cutoff: Cutoff?,
+) {
+  var picks = List<Pick<Int>>(), state = start
+  for pick in plain_greedy(sensors, limit, start) {
+    if score(state) >= target or (cutoff is some(too_little) and pick.gain <= too_little) { break }
+    add(edit state, sensors[pick.index])
+    picks.push(pick)
+  }
+
+  selection = select_until(
+    sensors,
+    limit,
+    start,
+    gain,
+    add,
+    best => score(best) >= target,
+    cutoff.map(n => Int(n)),
+  )
+  expect selection.picks == picks
+  expect selection.state == state
 }
 
 test "it reaches 63 percent of the best possible" (sensors: [Readings; 9], limit: Limit) {
