@@ -114,6 +114,21 @@ test "a failure of either function is passed on" {
   ) fails Broken(problem) and problem == broken
 }
 
+test "a failure of `is_enough` is passed on, whenever it's asked" {
+  breaks_at = each(0, 2)
+  expect select_until(
+    [1, 2],
+    2,
+    0,
+    (_, n) => n,
+    (edit total, n) => total += n,
+    total => {
+      if total == breaks_at { fail NoData {} }
+      false
+    },
+  ) fails NoData {}
+}
+
 // Each candidate lists its gain in the first round and in the second.
 fn pick_floats(gains: [[F64; 2]]) -> List<(Int, F64)> {
   as_pairs(select(gains, 2, 0, (round, row) => row[round], (edit round, _) => round += 1).picks)
