@@ -63,6 +63,10 @@ fn pop_best<Item, Gain: Ordered + Plain, E>(
   claim if succeeds and is_heap(before, outranks) { is_heap(bounds.items(), outranks) }
   claim if succeeds { bounds.size == before.size - Int(result is not none) }
   claim if succeeds and result is none and cutoff is none { before.size == 0 }
+  claim if succeeds and result is some(pick) and cutoff is some(too_little) {
+    not (pick.gain <= too_little)
+  }
+
   claim if succeeds {
     every index: Size {
       copies(bounds.items(), index) + Int(result?.index == index) == copies(before, index)

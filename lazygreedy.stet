@@ -46,6 +46,7 @@ pub fn select<Item, State: Owned, Gain: Ordered + Plain, E>(
   }
 
   claim if succeeds { result.picks.size <= limit and result.has_no_repeats() }
+  claim if succeeds { result.gains_more_than(cutoff) }
   claim if succeeds and cutoff is none { result.picks.size == min(limit, candidates.size) }
   claim if succeeds and result.gains_never_rose(candidates, gain) {
     result.is_greedy(candidates, gain)
@@ -73,6 +74,8 @@ pub fn select_until<Item, State: Owned, Gain: Ordered + Plain, E>(
   }
 
   claim if succeeds { result.picks.size <= limit and result.has_no_repeats() }
+  claim if succeeds { result.gains_more_than(cutoff) }
+  claim if succeeds { result.picked_only_until(is_enough) }
   claim if succeeds and cutoff is none {
     result.picks.size == min(limit, candidates.size) or is_enough(result.state) returns true
   }
@@ -99,6 +102,7 @@ pub fn select_until<Item, State: Owned, Gain: Ordered + Plain, E>(
 
     // The rules hold for the picks so far, and the heap has a bound for each candidate that's left.
     invariant selection.has_no_repeats() and selection.has_true_gains(candidates, gain)
+    invariant selection.gains_more_than(cutoff) and selection.picked_only_until(is_enough)
     invariant round == 0 or is_heap(bounds.items(), outranks)
     invariant round == 0 or selection.is_tracked_by(bounds.items(), candidates.size)
     invariant every bound in bounds.items() { bound.round < round }

@@ -43,6 +43,22 @@ spec fn Selection.has_true_gains<State, Gain: Ordered + Plain, Item, E>(
   }
 }
 
+// Every pick gains more than the cutoff, if there is one.
+spec fn Selection.gains_more_than<State, Gain: Ordered + Plain>(self, cutoff: Gain?) -> Bool {
+  every pick in @picks {
+    if cutoff is some(too_little) { pick.gain > too_little }
+  }
+}
+
+// No pick was added to a state that was already enough.
+spec fn Selection.picked_only_until<State, Gain, E>(
+  self,
+  is_enough: fn(State) -> Bool fails E,
+) -> Bool {
+  @picks.size < @history.size
+    and every round in 0..@picks.size { is_enough(@history[round].state) returns false }
+}
+
 // Diminishing returns, as far as this selection could tell: no pick raised the gain of a candidate
 // that was left, whether or not that was measured.
 spec fn Selection.gains_never_rose<State, Gain: Ordered + Plain, Item, E>(
