@@ -1,6 +1,60 @@
 // This file is only here for its proofs, and the package's users can't import it.
 import ./lazygreedy { NotANumber, Selection, select, select_until }
 
+// Each state is what `add` made of the one before it. To say so, a claim has to copy a state, which
+// the package never asks of a user's type. So it's claimed here, where the state is an Int.
+pub fn select_adds_each_pick<Gain: Ordered + Plain, E>(
+  candidates: [Int],
+  limit: Size,
+  start: Int,
+  gain: fn(Int, Int) -> Gain fails E,
+  add: fn(edit Int, Int) fails E,
+  cutoff: Gain?,
+) -> Selection<Int, Gain> fails NotANumber | E {
+  claim if succeeds { is_built_by(result, start, candidates, add) }
+
+  select(candidates, limit, start, gain, add, cutoff)
+}
+
+pub fn select_until_adds_each_pick<Gain: Ordered + Plain, E>(
+  candidates: [Int],
+  limit: Size,
+  start: Int,
+  gain: fn(Int, Int) -> Gain fails E,
+  add: fn(edit Int, Int) fails E,
+  is_enough: fn(Int) -> Bool fails E,
+  cutoff: Gain?,
+) -> Selection<Int, Gain> fails NotANumber | E {
+  claim if succeeds { is_built_by(result, start, candidates, add) }
+
+  select_until(candidates, limit, start, gain, add, is_enough, cutoff)
+}
+
+// Adding the picks in order leads from `start`, through the history, to the selection's state.
+spec fn is_built_by<Gain, E>(
+  selection: Selection<Int, Gain>,
+  start: Int,
+  candidates: [Int],
+  add: fn(edit Int, Int) fails E,
+) -> Bool {
+  history = selection.history
+  history.size == selection.picks.size + 1
+    and history[0].state == start
+    and history[selection.picks.size].state == selection.state
+    and every round, pick in selection.picks {
+      pick.index < candidates.size
+        and after_adding(add, history[round].state, candidates[pick.index]) returns next
+        and next == history[round + 1].state
+    }
+}
+
+// A claim can't call `add` itself, since that edits its argument.
+fn after_adding<E>(add: fn(edit Int, Int) fails E, state: Int, item: Int) -> Int fails E {
+  var next = state
+  add(edit next, item)
+  next
+}
+
 // A generic function is proved for Int, and for the types that it's called with. These calls have
 // the claims proved for float gains too, whatever functions are passed.
 pub fn select_by_floats<E>(
@@ -12,6 +66,6 @@ pub fn select_by_floats<E>(
   is_enough: fn(Int) -> Bool fails E,
   cutoff: F64?,
 ) fails NotANumber | E {
-  _ = select(candidates, limit, start, gain, add, cutoff)
-  _ = select_until(candidates, limit, start, gain, add, is_enough, cutoff)
+  _ = select_adds_each_pick(candidates, limit, start, gain, add, cutoff)
+  _ = select_until_adds_each_pick(candidates, limit, start, gain, add, is_enough, cutoff)
 }
