@@ -90,25 +90,31 @@ fn pop_best<Item, Gain: Ordered + Plain, E>(
     }
   }
 
-  loop {
+  // Each pass makes one more bound exact, so if the passes run out, the leader is exact too.
+  for measured in 0..bounds.size {
     invariant if is_heap(before, outranks) { is_heap(bounds.items(), outranks) }
     invariant bounds.size == before.size
     invariant every index: Size { copies(bounds.items(), index) == copies(before, index) }
     invariant every bound in bounds.items() { is_from(before, bound, round, candidates, measure) }
-    decreases bounds.items().count(bound => bound.round != round)
+    invariant bounds.items().count(bound => bound.round != round) <= before.size - measured
 
     leader = try bounds.peek()
-    if cutoff is some(too_little) and leader.gain <= too_little { return none }
+    if leader.round == round or is_cut_off(leader.gain, cutoff) { break }
 
     index = leader.index
-    if leader.round == round {
-      pick = Pick { index, gain: leader.gain }
-      bounds.pop(outranks)
-      return pick
-    }
-
     bounds.replace_first(Bound.new(index, measure(candidates[index]), round), outranks)
   }
+
+  best = try bounds.peek()
+  if is_cut_off(best.gain, cutoff) { return none }
+
+  pick = Pick { index: best.index, gain: best.gain }
+  bounds.pop(outranks)
+  pick
+}
+
+fn is_cut_off<Gain: Ordered + Plain>(gain: Gain, cutoff: Gain?) -> Bool {
+  cutoff is some(too_little) and gain <= too_little
 }
 
 spec fn is_exact<Item, Gain: Ordered + Plain, E>(
@@ -129,8 +135,8 @@ spec fn is_from<Item, Gain: Ordered + Plain, E>(
   candidates: [Item],
   measure: fn(Item) -> Gain fails E,
 ) -> Bool {
-  any other in before {
-    other.index == bound.index
-      and (other == bound or (bound.round == round and is_exact(bound, candidates, measure)))
-  }
+  (any other in before { other == bound })
+    or (bound.round == round
+      and (any other in before { other.index == bound.index })
+      and is_exact(bound, candidates, measure))
 }

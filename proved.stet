@@ -1,9 +1,9 @@
 // This file is only here for its proofs, and the package's users can't import it.
 import ./lazygreedy { NotANumber, Selection, select, select_until }
 
-// Each state is what `add` made of the one before it. To say so, a claim has to copy a state, which
-// the package never asks of a user's type. So it's claimed here, where the state is an Int.
-pub fn select_adds_each_pick<Gain: Ordered + Plain, E>(
+// These claims can't go on `select` itself. A user's function may panic or never end, and to say
+// what `add` made of a state, a claim has to copy it, which a user's type needn't allow.
+pub fn proved_select<Gain: Ordered + Plain, E>(
   candidates: [Int],
   limit: Size,
   start: Int,
@@ -11,12 +11,16 @@ pub fn select_adds_each_pick<Gain: Ordered + Plain, E>(
   add: fn(edit Int, Int) fails E,
   cutoff: Gain?,
 ) -> Selection<Int, Gain> fails NotANumber | E {
+  require cutoff == cutoff
+
+  claim terminates
+  claim never panics
   claim if succeeds { is_built_by(result, start, candidates, add) }
 
   select(candidates, limit, start, gain, add, cutoff)
 }
 
-pub fn select_until_adds_each_pick<Gain: Ordered + Plain, E>(
+pub fn proved_select_until<Gain: Ordered + Plain, E>(
   candidates: [Int],
   limit: Size,
   start: Int,
@@ -25,6 +29,10 @@ pub fn select_until_adds_each_pick<Gain: Ordered + Plain, E>(
   is_enough: fn(Int) -> Bool fails E,
   cutoff: Gain?,
 ) -> Selection<Int, Gain> fails NotANumber | E {
+  require cutoff == cutoff
+
+  claim terminates
+  claim never panics
   claim if succeeds { is_built_by(result, start, candidates, add) }
 
   select_until(candidates, limit, start, gain, add, is_enough, cutoff)
@@ -66,6 +74,6 @@ pub fn select_by_floats<E>(
   is_enough: fn(Int) -> Bool fails E,
   cutoff: F64?,
 ) fails NotANumber | E {
-  _ = select_adds_each_pick(candidates, limit, start, gain, add, cutoff)
-  _ = select_until_adds_each_pick(candidates, limit, start, gain, add, is_enough, cutoff)
+  _ = proved_select(candidates, limit, start, gain, add, cutoff)
+  _ = proved_select_until(candidates, limit, start, gain, add, is_enough, cutoff)
 }

@@ -1,0 +1,26 @@
+#!/bin/sh
+# Adds the package to a new project, as a user would, and runs the README's example there.
+set -eu
+
+package=$PWD
+project=$(mktemp -d)
+trap 'rm -rf "$project"' EXIT
+cd "$project"
+
+# Prints the README's code block in the given language.
+readme_block() {
+  awk -v start="\`\`\`$1" '$0 == "```" { inside = 0 } inside; $0 == start { inside = 1 }' \
+    "$package/README.md"
+}
+
+stet new . tool empty > new.log
+stet add "$package" local/lazygreedy > add.log 2>&1
+if grep terminate add.log; then
+  echo "an importer is warned of a loop that may not end"
+  exit 1
+fi
+
+readme_block stet > src/main.stet
+readme_block text > expected.txt
+stet run src/main.stet > printed.txt
+diff expected.txt printed.txt
