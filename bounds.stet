@@ -39,6 +39,9 @@ fn measure_all<Item, Gain: Ordered + Plain, E>(
     every bound in result.items() { is_exact(bound, candidates, measure) }
   }
 
+  claim if fails { not measures_numbers(candidates, measure) }
+  claim if fails NotANumber { index } { measures_nan(index, candidates, measure) }
+
   var bounds = List<Bound<Gain>>()
   for index in 0..candidates.size { bounds.push(Bound.new(index, measure(candidates[index]), 0)) }
 
@@ -90,6 +93,9 @@ fn pop_best<Item, Gain: Ordered + Plain, E>(
     }
   }
 
+  claim if fails { not measures_numbers(candidates, measure) }
+  claim if fails NotANumber { index } { measures_nan(index, candidates, measure) }
+
   // Each pass makes one more bound exact, so if the passes run out, the leader is exact too.
   for measured in 0..bounds.size {
     invariant if is_heap(before, outranks) { is_heap(bounds.items(), outranks) }
@@ -125,6 +131,22 @@ spec fn is_exact<Item, Gain: Ordered + Plain, E>(
   bound.index < candidates.size
     and measure(candidates[bound.index]) returns gain
     and gain == bound.gain
+}
+
+// Every candidate can be measured, and no gain is NaN.
+spec fn measures_numbers<Item, Gain: Ordered + Plain, E>(
+  candidates: [Item],
+  measure: fn(Item) -> Gain fails E,
+) -> Bool {
+  every item in candidates { measure(item) returns gain and gain == gain }
+}
+
+spec fn measures_nan<Item, Gain: Ordered + Plain, E>(
+  index: Size,
+  candidates: [Item],
+  measure: fn(Item) -> Gain fails E,
+) -> Bool {
+  index < candidates.size and measure(candidates[index]) returns gain and gain != gain
 }
 
 // The bound is one of those `before`, or replaced one of them by a measurement in this round.

@@ -16,6 +16,8 @@ pub fn proved_select<Gain: Ordered + Plain, E>(
   claim terminates
   claim never panics
   claim if succeeds { is_built_by(result, start, candidates, add) }
+  claim if always_answer(candidates, gain, add) { succeeds }
+  claim if fails NotANumber { index } { can_gain_nan(index, candidates, gain) }
 
   select(candidates, limit, start, gain, add, cutoff)
 }
@@ -34,6 +36,11 @@ pub fn proved_select_until<Gain: Ordered + Plain, E>(
   claim terminates
   claim never panics
   claim if succeeds { is_built_by(result, start, candidates, add) }
+  claim if always_answer(candidates, gain, add) and every state: Int { is_enough(state) succeeds } {
+    succeeds
+  }
+
+  claim if fails NotANumber { index } { can_gain_nan(index, candidates, gain) }
 
   select_until(candidates, limit, start, gain, add, is_enough, cutoff)
 }
@@ -54,6 +61,31 @@ spec fn is_built_by<Gain, E>(
         and after_adding(add, history[round].state, candidates[pick.index]) returns next
         and next == history[round + 1].state
     }
+}
+
+// Neither function ever fails on a candidate, and no gain is NaN.
+spec fn always_answer<Gain: Ordered + Plain, E>(
+  candidates: [Int],
+  gain: fn(Int, Int) -> Gain fails E,
+  add: fn(edit Int, Int) fails E,
+) -> Bool {
+  every state: Int {
+    every item in candidates {
+      gain(state, item) returns measured
+        and measured == measured
+        and after_adding(add, state, item) succeeds
+    }
+  }
+}
+
+spec fn can_gain_nan<Gain: Ordered + Plain, E>(
+  index: Size,
+  candidates: [Int],
+  gain: fn(Int, Int) -> Gain fails E,
+) -> Bool {
+  index < candidates.size and any state: Int {
+    gain(state, candidates[index]) returns measured and measured != measured
+  }
 }
 
 // A claim can't call `add` itself, since that edits its argument.
