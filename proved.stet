@@ -1,6 +1,8 @@
 // This file is only here for its proofs, and the package's users can't import it.
 import ./lazygreedy { NotANumber, Selection, select, select_until }
 
+part proofs/limits
+
 // These claims can't go on `select` itself. A user's function may panic or never end, and to say
 // what `add` made of a state, a claim has to copy it, which a user's type needn't allow.
 pub fn proved_select<Gain: Ordered + Plain, E>(
@@ -43,6 +45,31 @@ pub fn proved_select_until<Gain: Ordered + Plain, E>(
   claim if fails NotANumber { index } { can_gain_nan(index, candidates, gain) }
 
   select_until(candidates, limit, start, gain, add, is_enough, cutoff)
+}
+
+// This holds for any score, with or without diminishing returns.
+pub proof fn higher_limit_extends_the_list<E>(
+  candidates: [Int],
+  limit: Size,
+  higher: Size,
+  start: Int,
+  gain: fn(Int, Int) -> Int fails E,
+  add: fn(edit Int, Int) fails E,
+  is_enough: fn(Int) -> Bool fails E,
+  cutoff: Int?,
+) {
+  require limit <= higher
+
+  claim if select_until(candidates, limit, start, gain, add, is_enough, cutoff) returns shorter
+      and select_until(candidates, higher, start, gain, add, is_enough, cutoff) returns longer {
+    shorter.picks.is_prefix_of(longer.picks)
+  } by {
+    rounds = select_until<Int, Int, Int, E>.given(
+      candidates, limit, start, gain, add, is_enough, cutoff,
+    ).passes()
+    rounds_ignore_the_limit(candidates, limit, higher, start, gain, add, is_enough, cutoff, rounds)
+    picks_are_kept(candidates, higher, start, gain, add, is_enough, cutoff, rounds)
+  }
 }
 
 // Adding the picks in order leads from `start`, through the history, to the selection's state.
