@@ -75,3 +75,40 @@ test "a failure of any call is passed on, and nothing is called after it" (probl
     expect log.calls == calls[..=breaks_at]
   }
 }
+
+// A candidate's latest gain, and the round that measured it.
+data Measurement { gain: i8, round: Size }
+
+test "a candidate is only measured or picked while its latest gain leads" (problem: Problem) {
+  var log = CallLog { breaks_at: none }
+  _ = solve(problem, edit log)
+
+  var latest = Map<Size, Measurement>(), round: Size = 0
+  for call in log.calls {
+    match call {
+      :gain(index) => {
+        if round == 0 {
+          expect index == latest.size
+        } else {
+          expect leads(latest, index, problem.cutoff) and latest[index].round < round
+        }
+
+        latest[index] = Measurement { gain: problem.candidates[index][round % 4], round }
+      }
+      :add(index) => {
+        expect leads(latest, index, problem.cutoff) and latest[index].round == round
+        expect latest.size == problem.candidates.size - round
+        _ = latest.swap_remove(index)
+        round += 1
+      }
+      :is_enough => {}
+    }
+  }
+}
+
+// The candidate is still left, is above the cutoff, and would win on the latest gains.
+fn leads(latest: Map<Size, Measurement>, index: Size, cutoff: i8?) -> Bool {
+  own = latest.get(index) else return false
+  if cutoff is some(too_little) and own.gain <= too_little { return false }
+  latest.all((other_index, other) => (own.gain, -index) >= (other.gain, -other_index))
+}
