@@ -167,3 +167,28 @@ test "the functions can fail in different ways" {
   expect select([1, -1], 1, 0, gain_or_fail, add_or_fail) fails NoData {}
   expect select([1, 10], 1, 0, gain_or_fail, add_or_fail) fails NoRoom {}
 }
+
+// The proofs take the state to be an Int, and a gain to be an Int or an F64.
+unique type Ledger { entries: List<Int> }
+
+test "the state can be of a type that can't be copied" {
+  selection = select(
+    [1, 3, 2],
+    2,
+    Ledger { entries: [] },
+    (_, n) => n,
+    (edit ledger, n) => ledger.entries.push(n),
+  )
+  expect selection.state.entries == [3, 2]
+}
+
+fn pick_tuples(gains: [(Int, F64)], cutoff: (Int, F64)? = none) -> List<Int> {
+  select(gains, gains.size, (), (_, gain) => gain, (edit _, _) => {}, cutoff).picks
+    .map(pick => Int(pick.index))
+}
+
+test "a gain can be a tuple, and a NaN inside it is refused" {
+  expect pick_tuples([(1, 9.0), (2, 0.5), (2, 1.5), (2, 0.5)]) == [2, 1, 3, 0]
+  expect pick_tuples([(1, 9.0), (2, 0.5), (2, 1.5)], cutoff: (2, 0.5)) == [2]
+  expect pick_tuples([(2, 1.0), (1, 0.0 / 0.0)]) fails NotANumber { index: 1 }
+}
