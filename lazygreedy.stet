@@ -100,9 +100,11 @@ pub fn select_until<Item, State: Owned, Gain: Ordered + Plain, E>(
   for round in 0..limit {
     invariant selection.picks.size == round and selection.runs_from(old start)
 
+    // None of the picks so far was made after it should have stopped.
+    invariant selection.gains_more_than(cutoff) and selection.picked_only_until(is_enough)
+
     // The rules hold for the picks so far, and the heap has a bound for each candidate that's left.
     invariant selection.has_no_repeats() and selection.has_true_gains(candidates, gain)
-    invariant selection.gains_more_than(cutoff) and selection.picked_only_until(is_enough)
     invariant round == 0 or is_heap(bounds.items(), outranks)
     invariant round == 0 or selection.is_tracked_by(bounds.items(), candidates.size)
     invariant every bound in bounds.items() { bound.round < round }
