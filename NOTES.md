@@ -10,6 +10,10 @@
 4. Raising the limit only extends the list.
 5. A candidate is measured at most once for each pick, never after it's picked, and only while its last gain could still win.
 6. If my score is non-negative, never falls and has diminishing returns, the picks reach at least 63 percent of the best possible.
+7. The state that I get back has every pick added to it, in order, and nothing else.
+8. I get no pick at or below my cutoff, and none once my state is enough, even if I ask for both.
+9. If one of my functions fails, I get that failure. A NaN gain or cutoff is refused.
+10. If my functions return, the call ends.
 
 ## Other rules
 - A gain that is seen to rise is not an error, since rounding can cause that. The new measurement is used.

@@ -54,17 +54,33 @@ It has to have diminishing returns: a candidate's gain never rises as others are
 The first pick measures every candidate. Each later one takes at least one measurement, and at worst one for each remaining candidate. Apart from your functions, a measurement takes O(log n) time, and a candidate takes a few words of memory. Ranking all of a million candidates with fixed gains takes about a second.
 
 ## What's proved
-These are proved for calls that return, with Int and F64 gains, and any `gain` and `add` that have no side effects. The proofs take the candidates and the state to be Ints, though the code never looks inside either.
+These are proved of both calls, with Int and F64 gains, and any functions of yours that have no side effects. The proofs take the candidates and the state to be Ints, though the code never looks inside either.
+
+Of every call whose cutoff isn't NaN:
+- It ends, and doesn't panic, as long as your functions do the same and memory lasts.
+- It succeeds if your functions never fail and no gain is ever NaN. A `NotANumber` names a candidate whose gain is NaN in some state.
+
+Of a call that succeeds:
 - No candidate is picked twice, and the limit is never passed. Without a cutoff, there are only fewer picks if the candidates run out or `is_enough` says so.
+- The returned state is what `add` makes of the starting state and the picks, in order.
 - Each pick's gain is its gain in the state just before it was added.
+- Each pick gains more than the cutoff, and none is made once `is_enough` is true.
 - If no pick raises a remaining candidate's gain, each pick gains most of those that were left, and is the earliest of any that tie. A cutoff then never stops it while a candidate gains more.
 
-These are only tested, most of them on generated problems, against plain greedy selection or a search of every choice:
-- Each pick, and nothing else, is passed to `add`.
-- Raising the limit only extends the list.
-- The picks reach 63 percent of the best possible. That's the known bound for greedy selection (Nemhauser, Wolsey and Fisher, 1978).
-- A candidate is measured at most once for each pick, and only while it could still win.
-- It makes no pick at or below the cutoff, or after `is_enough`.
-- It fails only for a NaN or a failure of yours.
+For `select_until` with Int gains, it's also proved that raising the limit only extends the list, whatever the score does.
 
-Indexes into the candidates are also checked at run time.
+The claims are in lazygreedy.stet and proved.stet, and rules.stet defines the terms of the first.
+
+## What's only tested
+Most of these are tested on generated problems, against plain greedy selection, a search of every choice or a log of the calls.
+- Raising the limit only extends the list of `select` too.
+- The picks reach 63 percent of the best possible. That's the known bound for greedy selection (Nemhauser, Wolsey and Fisher, 1978).
+- A candidate is measured at most once for each pick, never after it's picked, and only while it could still win and is above the cutoff.
+- `add` is called once for each pick, and `is_enough` is asked before anything is measured for one.
+- A failure of any of your three functions is passed on, and none of them is called after it.
+- A NaN gain is refused.
+- It works with other types, such as a state that can't be copied or a gain that's a tuple, and with functions that have side effects.
+
+## What's checked at run time
+- The cutoff isn't NaN, which a test confirms for both calls.
+- Two indexes into the candidates are in range. `stet add` lists them as unproved guards, though the proof that a call doesn't panic covers them for the types above.
