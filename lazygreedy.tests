@@ -151,6 +151,12 @@ test "a gain that rises by a rounding error is reported as it was measured" {
   expect pick_floats([[1.0, 1.0], [0.3, 0.1 + 0.2]]) == [(0, 1.0), (1, 0.1 + 0.2)]
 }
 
+test "a gain that rises by a rounding error doesn't bring on the cutoff" {
+  gains = [[0.3, 0.3], [0.3, 0.1 + 0.2]]
+  selection = select(gains, 2, 0, (round, row) => row[round], (edit round, _) => round += 1, 0.0)
+  expect as_pairs(selection.picks) == [(0, 0.3), (1, 0.1 + 0.2)]
+}
+
 type NoData {}
 type NoRoom {}
 

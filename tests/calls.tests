@@ -106,6 +106,19 @@ test "a candidate is only measured or picked while its latest gain leads" (probl
   }
 }
 
+test "it only stops early once every latest gain is at or below the cutoff" (problem: Problem) {
+  var log = CallLog { breaks_at: none }
+  picks = solve(problem, edit log)
+  if picks.size == min(problem.limit, problem.target) { return }
+
+  for index, gains in problem.candidates {
+    if picks.any(pick => pick.index == index) { continue }
+    last_call = log.calls.find_last_where(call => call == :gain(index)) else panic("not measured")
+    round = log.calls[..last_call].count(call => call is :add(_))
+    expect problem.cutoff is some(too_little) and gains[round % 4] <= too_little
+  }
+}
+
 // The candidate is still left, is above the cutoff, and would win on the latest gains.
 fn leads(latest: Map<Size, Measurement>, index: Size, cutoff: i8?) -> Bool {
   own = latest.get(index) else return false
