@@ -6,7 +6,7 @@
 ## Rules that must always hold
 1. If my score has diminishing returns, I get exactly the picks of plain greedy selection, and a tie goes to the earlier candidate.
 2. Each pick's gain is what it added to the picks before it, and never an older measurement.
-3. Whatever my score does, I get no candidate twice, and no more picks than my limit. I only get fewer if the candidates run out or I asked to stop early.
+3. Whatever my score does, I get no candidate twice, and no more picks than my limit. I only get fewer if the candidates run out, my state is enough, or each one that's left has been measured at or below my cutoff.
 4. Raising the limit only extends the list.
 5. A candidate is measured at most once for each pick, never after it's picked, and only while its last gain could still win.
 6. If my score is non-negative, never falls and has diminishing returns, the picks reach at least 63 percent of the best possible.

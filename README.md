@@ -65,6 +65,7 @@ Of a call that succeeds:
 - The returned state is what `add` makes of the starting state and the picks, in order.
 - Each pick's gain is its gain in the state just before it was added.
 - Each pick gains more than the cutoff, and none is made once `is_enough` is true.
+- Whatever the score does, a cutoff only stops it once each remaining candidate's gain has been at or below the cutoff at some point.
 - If no pick raises a remaining candidate's gain, each pick gains most of those that were left, and is the earliest of any that tie. A cutoff then never stops it while a candidate gains more.
 
 For `select_until` with Int gains, it's also proved that raising the limit only extends the list, whatever the score does.

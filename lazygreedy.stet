@@ -48,6 +48,10 @@ pub fn select<Item, State: Owned, Gain: Ordered + Plain, E>(
   claim if succeeds { result.picks.size <= limit and result.has_no_repeats() }
   claim if succeeds { result.gains_more_than(cutoff) }
   claim if succeeds and cutoff is none { result.picks.size == min(limit, candidates.size) }
+  claim if succeeds {
+    result.picks.size == limit or result.left_only_what_fell_to(cutoff, candidates, gain)
+  }
+
   claim if succeeds and result.gains_never_rose(candidates, gain) {
     result.is_greedy(candidates, gain)
       and (result.picks.size == limit or result.left_nothing_above(cutoff, candidates, gain))
@@ -80,6 +84,12 @@ pub fn select_until<Item, State: Owned, Gain: Ordered + Plain, E>(
     result.picks.size == min(limit, candidates.size) or is_enough(result.state) returns true
   }
 
+  claim if succeeds {
+    result.picks.size == limit
+      or is_enough(result.state) returns true
+      or result.left_only_what_fell_to(cutoff, candidates, gain)
+  }
+
   claim if succeeds and result.gains_never_rose(candidates, gain) {
     result.is_greedy(candidates, gain)
   }
@@ -108,6 +118,7 @@ pub fn select_until<Item, State: Owned, Gain: Ordered + Plain, E>(
     invariant round == 0 or is_heap(bounds.items(), outranks)
     invariant round == 0 or selection.is_tracked_by(bounds.items(), candidates.size)
     invariant every bound in bounds.items() { bound.round < round }
+    invariant selection.has_measured(bounds.items(), candidates, gain)
     invariant if selection.gains_never_rose(candidates, gain) {
       selection.is_greedy(candidates, gain)
         and selection.is_bounded_by(bounds.items(), candidates, gain)

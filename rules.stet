@@ -108,3 +108,19 @@ spec fn Selection.left_nothing_above<State, Gain: Ordered + Plain, Item, E>(
     }
   }
 }
+
+// Each candidate that's left gained no more than the cutoff, in at least one state of the history.
+spec fn Selection.left_only_what_fell_to<State, Gain: Ordered + Plain, Item, E>(
+  self,
+  cutoff: Gain?,
+  candidates: [Item],
+  gain: fn(State, Item) -> Gain fails E,
+) -> Bool {
+  every index, item in candidates {
+    if @is_left(index, @picks.size) {
+      cutoff is some(too_little) and any round in 0..@history.size {
+        gain(@history[round].state, item) returns measured and measured <= too_little
+      }
+    }
+  }
+}

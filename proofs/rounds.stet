@@ -13,6 +13,21 @@ spec fn Selection.is_tracked_by<State, Gain: Ordered + Plain>(
     and every index in 0..count { copies(bounds, index) == Int(@is_left(index, @picks.size)) }
 }
 
+// Each bound is its candidate's gain in the round that measured it.
+spec fn Selection.has_measured<State, Gain: Ordered + Plain, Item, E>(
+  self,
+  bounds: [Bound<Gain>],
+  candidates: [Item],
+  gain: fn(State, Item) -> Gain fails E,
+) -> Bool {
+  every bound in bounds {
+    bound.index < candidates.size
+      and bound.round < @history.size
+      and gain(@history[bound.round].state, candidates[bound.index]) returns measured
+      and measured == bound.gain
+  }
+}
+
 // No candidate gains more now than its bound says.
 spec fn Selection.is_bounded_by<State, Gain: Ordered + Plain, Item, E>(
   self,
