@@ -68,7 +68,7 @@ Of a call that succeeds:
 - Whatever the score does, a cutoff only stops it once each remaining candidate's gain has been at or below the cutoff at some point.
 - If no pick raises a remaining candidate's gain, each pick gains most of those that were left, and is the earliest of any that tie. A cutoff then never stops it while a candidate gains more.
 
-For `select_until` with Int gains, it's also proved that raising the limit only extends the list, whatever the score does.
+For `select_until`, it's also proved that raising the limit only extends the list, whatever the score does, if both calls succeed.
 
 The claims are in lazygreedy.stet and proved.stet, and rules.stet defines the terms of the first.
 

@@ -48,23 +48,24 @@ pub fn proved_select_until<Gain: Ordered + Plain, E>(
 }
 
 // This holds for any score, with or without diminishing returns.
-pub proof fn higher_limit_extends_the_list<E>(
+pub proof fn higher_limit_extends_the_list<Gain: Ordered + Plain, E>(
   candidates: [Int],
   limit: Size,
   higher: Size,
   start: Int,
-  gain: fn(Int, Int) -> Int fails E,
+  gain: fn(Int, Int) -> Gain fails E,
   add: fn(edit Int, Int) fails E,
   is_enough: fn(Int) -> Bool fails E,
-  cutoff: Int?,
+  cutoff: Gain?,
 ) {
+  require cutoff == cutoff
   require limit <= higher
 
   claim if select_until(candidates, limit, start, gain, add, is_enough, cutoff) returns shorter
       and select_until(candidates, higher, start, gain, add, is_enough, cutoff) returns longer {
     shorter.picks.is_prefix_of(longer.picks)
   } by {
-    rounds = select_until<Int, Int, Int, E>.given(
+    rounds = select_until<Int, Int, Gain, E>.given(
       candidates, limit, start, gain, add, is_enough, cutoff,
     ).passes()
     rounds_ignore_the_limit(candidates, limit, higher, start, gain, add, is_enough, cutoff, rounds)
@@ -135,4 +136,26 @@ pub fn select_by_floats<E>(
 ) fails NotANumber | E {
   _ = proved_select(candidates, limit, start, gain, add, cutoff)
   _ = proved_select_until(candidates, limit, start, gain, add, is_enough, cutoff)
+}
+
+// A call in `select_by_floats` wouldn't have the lemma proved for floats, so they get a claim.
+pub proof fn higher_limit_extends_the_list_by_floats<E>(
+  candidates: [Int],
+  limit: Size,
+  higher: Size,
+  start: Int,
+  gain: fn(Int, Int) -> F64 fails E,
+  add: fn(edit Int, Int) fails E,
+  is_enough: fn(Int) -> Bool fails E,
+  cutoff: F64?,
+) {
+  require cutoff == cutoff
+  require limit <= higher
+
+  claim if select_until(candidates, limit, start, gain, add, is_enough, cutoff) returns shorter
+      and select_until(candidates, higher, start, gain, add, is_enough, cutoff) returns longer {
+    shorter.picks.is_prefix_of(longer.picks)
+  }
+
+  higher_limit_extends_the_list(candidates, limit, higher, start, gain, add, is_enough, cutoff)
 }

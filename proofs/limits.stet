@@ -3,33 +3,34 @@
 part of proved
 
 // After the same number of rounds, two calls that differ in their limit are in the same position.
-proof fn rounds_ignore_the_limit<E>(
+proof fn rounds_ignore_the_limit<Gain: Ordered + Plain, E>(
   candidates: [Int],
   limit: Size,
   higher: Size,
   start: Int,
-  gain: fn(Int, Int) -> Int fails E,
+  gain: fn(Int, Int) -> Gain fails E,
   add: fn(edit Int, Int) fails E,
   is_enough: fn(Int) -> Bool fails E,
-  cutoff: Int?,
+  cutoff: Gain?,
   rounds: Size,
 ) {
+  require cutoff == cutoff
   require rounds <= limit <= higher
-  require select_until<Int, Int, Int, E>.given(
+  require select_until<Int, Int, Gain, E>.given(
     candidates, limit, start, gain, add, is_enough, cutoff,
   ).reaches(rounds)
   decreases rounds
 
   claim identical(
-    select_until<Int, Int, Int, E>.given(candidates, limit, start, gain, add, is_enough, cutoff)
+    select_until<Int, Int, Gain, E>.given(candidates, limit, start, gain, add, is_enough, cutoff)
       .after(rounds).selection,
-    select_until<Int, Int, Int, E>.given(candidates, higher, start, gain, add, is_enough, cutoff)
+    select_until<Int, Int, Gain, E>.given(candidates, higher, start, gain, add, is_enough, cutoff)
       .after(rounds).selection,
   )
   claim identical(
-    select_until<Int, Int, Int, E>.given(candidates, limit, start, gain, add, is_enough, cutoff)
+    select_until<Int, Int, Gain, E>.given(candidates, limit, start, gain, add, is_enough, cutoff)
       .after(rounds).bounds,
-    select_until<Int, Int, Int, E>.given(candidates, higher, start, gain, add, is_enough, cutoff)
+    select_until<Int, Int, Gain, E>.given(candidates, higher, start, gain, add, is_enough, cutoff)
       .after(rounds).bounds,
   )
 
@@ -49,29 +50,32 @@ proof fn rounds_ignore_the_limit<E>(
 }
 
 // The picks of the first rounds are the first of those that are returned.
-proof fn picks_are_kept<E>(
+proof fn picks_are_kept<Gain: Ordered + Plain, E>(
   candidates: [Int],
   limit: Size,
   start: Int,
-  gain: fn(Int, Int) -> Int fails E,
+  gain: fn(Int, Int) -> Gain fails E,
   add: fn(edit Int, Int) fails E,
   is_enough: fn(Int) -> Bool fails E,
-  cutoff: Int?,
+  cutoff: Gain?,
   rounds: Size,
 ) {
+  require cutoff == cutoff
   require rounds <= limit
-  require select_until<Int, Int, Int, E>.given(
+  require select_until<Int, Int, Gain, E>.given(
     candidates, limit, start, gain, add, is_enough, cutoff,
   ).reaches(rounds)
   require select_until(candidates, limit, start, gain, add, is_enough, cutoff) returns _
   decreases limit - rounds
 
-  claim select_until<Int, Int, Int, E>.given(candidates, limit, start, gain, add, is_enough, cutoff)
+  claim select_until<Int, Int, Gain, E>.given(
+    candidates, limit, start, gain, add, is_enough, cutoff,
+  )
     .after(rounds).selection.picks
     .is_prefix_of(select_until(candidates, limit, start, gain, add, is_enough, cutoff).picks)
 
   if rounds < limit
-      and select_until<Int, Int, Int, E>.given(
+      and select_until<Int, Int, Gain, E>.given(
         candidates, limit, start, gain, add, is_enough, cutoff,
       ).reaches(rounds + 1) {
     picks_are_kept(candidates, limit, start, gain, add, is_enough, cutoff, rounds + 1)
