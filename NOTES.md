@@ -1,7 +1,8 @@
 # Notes
 
 ## Open questions about the spec
-- Should picking go on once nothing gains anything? Plain greedy selection does, so this does too, unless the caller passes `cutoff: 0`.
+- Should picking go on once nothing gains anything? Plain greedy selection does, so this does too, unless the caller passes `cutoff: 0`. With a score that can fall, that includes picks that lower it.
+- May the interface change, to rule out a panic? A cutoff of a ranged type, such as `Size?`, can become the type of the gains, and a gain outside that range then panics. README.md says to widen the cutoff first. Taking a test such as `gain => gain <= 0` in its place would rule that out, but would break every caller that passes a cutoff.
 
 ## Rules that must always hold
 1. If my score has diminishing returns, I get exactly the picks of plain greedy selection, and a tie goes to the earlier candidate.

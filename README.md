@@ -45,6 +45,8 @@ Both return a `Selection`. Its `picks` are in order, each with the candidate's `
 
 If one of your functions fails, the call fails in the same way. It fails with `NotANumber { index }` if a gain that it measures is NaN. A cutoff that's NaN panics.
 
+**Give the cutoff the same type as your gains.** Stet may take the gains' type from the cutoff. With a ranged one, such as a `Size?` or your own `Percent`, the call still builds, and then panics at the first gain outside that range, even if the cutoff is `none`. Widen it first, as in `cutoff: Int? = min_percent`.
+
 ## What your score has to do
 It has to have diminishing returns: a candidate's gain never rises as others are added. Then you get exactly what plain greedy selection would pick, with ties going to the earlier candidate. If the score is also non-negative and never falls, the picks reach at least 63 percent of the best that's possible within the limit, unless you stop early.
 

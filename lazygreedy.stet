@@ -30,7 +30,8 @@ NotANumber is Shown {
 // upper bound. A failure of `gain` or `add` ends the selection, and is passed on.
 //
 // With a `cutoff`, it stops once no candidate gains more than that. So `cutoff: 0` leaves out the
-// picks that would add nothing.
+// picks that would add nothing. Widen a cutoff of a ranged type to the type of the gains first.
+// Otherwise `Gain` may be inferred from it, and a gain outside its range then panics.
 pub fn select<Item, State: Owned, Gain: Ordered + Plain, E>(
   candidates: [Item],
   limit: Size,
