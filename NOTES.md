@@ -9,11 +9,11 @@
 2. Each pick's gain is what it added to the picks before it, and never an older measurement.
 3. Whatever my score does, I get no candidate twice, and no more picks than my limit. I only get fewer if the candidates run out, my state is enough, or each one that's left has been measured at or below my cutoff.
 4. Raising the limit only extends the list.
-5. A candidate is measured at most once for each pick, never after it's picked, and only while its last gain could still win.
+5. A candidate is measured at most once in each state, never after it's picked, and only while its last gain could still win.
 6. If my score is non-negative, never falls and has diminishing returns, the picks reach at least 63 percent of the best possible.
 7. The state that I get back has every pick added to it, in order, and nothing else.
 8. I get no pick at or below my cutoff, and none once my state is enough, even if I ask for both.
-9. If one of my functions fails, I get that failure. A NaN gain or cutoff is refused.
+9. If one of my functions fails, I get that failure. A NaN cutoff is refused, and so is a gain that's measured as NaN.
 10. If my functions return, the call ends.
 
 ## Other rules

@@ -50,10 +50,10 @@ If one of your functions fails, the call fails in the same way. It fails with `N
 ## What your score has to do
 It has to have diminishing returns: a candidate's gain never rises as others are added. Then you get exactly what plain greedy selection would pick, with ties going to the earlier candidate. If the score is also non-negative and never falls, the picks reach at least 63 percent of the best that's possible within the limit, unless you stop early.
 
-**The package can't verify those conditions.** If a gain does rise, it may miss the best candidate without noticing. Float rounding can make a gain rise very slightly, most often when it's the difference of two totals, and a near tie may then go the other way. Use integers if that matters.
+**The package can't verify those conditions.** If a gain does rise, it may miss the best candidate without noticing. Float rounding can make a gain rise very slightly, most often when it's the difference of two totals, and a near tie may then go the other way, which can change all the later picks. If that matters, use integers, or add up what the candidate improves, as the demo does.
 
 ## What it costs
-The first pick measures every candidate. Each later one takes at least one measurement, and at worst one for each remaining candidate. Apart from your functions, a measurement takes O(log n) time, and a candidate takes a few words of memory. Ranking all of a million candidates with fixed gains takes about a second.
+The first pick measures every candidate. Each later one takes at least one measurement, and at worst one for each remaining candidate. Finding that a cutoff has been reached can cost as much as a pick. Apart from your functions, a measurement takes O(log n) time, and a candidate takes a few words of memory. Ranking all of a million candidates with fixed gains takes about a second.
 
 ## What's proved
 These are proved of both calls, with Int and F64 gains, and any functions of yours that have no side effects. The proofs take the candidates and the state to be Ints, though the code never looks inside either.
@@ -78,10 +78,10 @@ The claims are in lazygreedy.stet and proved.stet, and rules.stet defines the te
 Most of these are tested on generated problems, against plain greedy selection, a search of every choice or a log of the calls.
 - Raising the limit only extends the list of `select` too.
 - The picks reach 63 percent of the best possible. That's the known bound for greedy selection (Nemhauser, Wolsey and Fisher, 1978).
-- A candidate is measured at most once for each pick, never after it's picked, and only while it could still win and is above the cutoff.
+- A candidate is measured at most once in each state, never after it's picked, and only while it could still win and is above the cutoff.
 - `add` is called once for each pick, and `is_enough` is asked before anything is measured for one.
 - A failure of any of your three functions is passed on, and none of them is called after it.
-- A NaN gain is refused.
+- A gain that's measured as NaN is refused.
 - It works with other types, such as a state that can't be copied or a gain that's a tuple, and with functions that have side effects.
 
 ## What's checked at run time
