@@ -1,0 +1,86 @@
+// Checks cutoffs that come from a setting whose type isn't that of the gains. Stet infers the type
+// of the gains at each call, so the calls are written out, with named functions and inline ones.
+import lazygreedy { Selection, select, select_until }
+
+type Percent = Int where 0 <= it <= 100
+
+fn own_gain(_total: Int, n: Int) -> Int { n }
+fn own_percent(_total: Int, n: Percent) -> Percent { n }
+fn add(edit total: Int, n: Int) { total += n }
+
+// Each pick so far takes 10 off a gain.
+fn penalized_gain(count: Int, n: Int) -> Int { n - 10 * count }
+fn count_pick(edit count: Int, _n: Int) { count += 1 }
+
+// Lists the picks as index:gain, and then the state.
+fn summary<Gain: Shown>(selection: Selection<Int, Gain>) -> Text {
+  picks = selection.picks.map(pick => "{pick.index}:{pick.gain}")
+  "[{picks.join(" ")}] {selection.state}"
+}
+
+test "a setting that's none doesn't limit the gains" {
+  setting: Size? = none
+  named = select([5, -3], 2, 0, own_gain, add, setting)
+  inlined = select([5, -3], 2, 0, (_, n) => n, (edit total, n) => total += n, setting)
+  expect summary(named) == "[0:5 1:-3] 2"
+  expect summary(inlined) == "[0:5 1:-3] 2"
+}
+
+const mixed = [40, -5, 250, 10]
+
+test "gains may be above or below the range of the setting" {
+  setting: Percent = 10
+  named = select(mixed, 4, 0, own_gain, add, setting)
+  inlined = select(mixed, 4, 0, (_, n) => n, (edit total, n) => total += n, setting)
+  expect summary(named) == "[2:250 0:40] 290"
+  expect summary(inlined) == "[2:250 0:40] 290"
+}
+
+test "gains may be above or below the range of an optional setting" {
+  setting: Percent? = 10
+  named = select(mixed, 4, 0, own_gain, add, setting)
+  inlined = select(mixed, 4, 0, (_, n) => n, (edit total, n) => total += n, setting)
+  expect summary(named) == "[2:250 0:40] 290"
+  expect summary(inlined) == "[2:250 0:40] 290"
+}
+
+test "a setting doesn't limit the gains on the way to a target" {
+  setting: Percent? = 10
+  named = select_until(mixed, 4, 0, own_gain, add, total => total >= 250, setting)
+  inlined = select_until(
+    mixed,
+    4,
+    0,
+    (_, n) => n,
+    (edit total, n) => total += n,
+    total => total >= 250,
+    setting,
+  )
+  expect summary(named) == "[2:250] 250"
+  expect summary(inlined) == "[2:250] 250"
+}
+
+test "a gain may leave the range of the setting after a pick" {
+  setting: Size = 1
+  named = select([9, 8, 7], 3, 0, penalized_gain, count_pick, setting)
+  inlined =
+    select([9, 8, 7], 3, 0, (count, n) => n - 10 * count, (edit count, _) => count += 1, setting)
+  expect summary(named) == "[0:9] 1"
+  expect summary(inlined) == "[0:9] 1"
+}
+
+test "the setting may be outside the range of the gains" {
+  percents: List<Percent> = [5, 0]
+  (setting, expected) = each((-1, "[0:5 1:0] 5"), (200, "[] 0"))
+  named = select(percents, 2, 0, own_percent, (edit total, n) => total += n, setting)
+  inlined = select(percents, 2, 0, (_, n) => n, (edit total, n) => total += n, setting)
+  expect summary(named) == expected
+  expect summary(inlined) == expected
+}
+
+test "only a cutoff leaves out the picks that add nothing" {
+  expect summary(select([0, 3, -2], 3, 0, own_gain, add)) == "[1:3 0:0 2:-2] 1"
+  expect summary(select([0, 3, -2], 3, 0, (_, n) => n, add)) == "[1:3 0:0 2:-2] 1"
+  expect summary(select([0, 3, -2], 3, 0, own_gain, add, cutoff: 0)) == "[1:3] 3"
+  expect summary(select([0, 3, -2], 3, 0, (_, n) => n, add, cutoff: 0)) == "[1:3] 3"
+}
