@@ -84,3 +84,71 @@ test "only a cutoff leaves out the picks that add nothing" {
   expect summary(select([0, 3, -2], 3, 0, own_gain, add, cutoff: 0)) == "[1:3] 3"
   expect summary(select([0, 3, -2], 3, 0, (_, n) => n, add, cutoff: 0)) == "[1:3] 3"
 }
+
+type Limit = Int where 0 <= it <= 9
+
+// The summary of plain greedy selection by `penalized_gain`, up to the first pick that would gain
+// no more than the setting. The penalty is the same for all, so it never changes their order.
+fn expected_summary(values: [Int], limit: Size, setting: Int?) -> Text {
+  var picks = List<Text>()
+  order = List.filled_by(values.size, index => index).sorted_by(index => -values[index])
+  for count, index in order.first_items(limit) {
+    gain = penalized_gain(count, values[index])
+    if setting is some(too_little) and gain <= too_little { break }
+    picks.push("{index}:{gain}")
+  }
+
+  "[{picks.join(" ")}] {picks.size}"
+}
+
+test "any setting of a narrow type gives plain greedy's picks" (
+  drawn: List<i32>,
+  limit: Limit,
+  size: Size,
+  percent: Percent,
+) {
+  values = drawn.map(n => Int(n))
+  by_size = select(values, limit, 0, penalized_gain, count_pick, size)
+  expect summary(by_size) == expected_summary(values, limit, size)
+
+  by_percent =
+    select(values, limit, 0, (count, n) => n - 10 * count, (edit count, _) => count += 1, percent)
+  expect summary(by_percent) == expected_summary(values, limit, percent)
+
+  until = select_until(
+    values,
+    9,
+    0,
+    (count, n) => n - 10 * count,
+    (edit count, _) => count += 1,
+    count => count >= limit,
+    size,
+  )
+  expect summary(until) == expected_summary(values, limit, size)
+}
+
+test "any optional setting of a narrow type gives plain greedy's picks" (
+  drawn: List<i32>,
+  limit: Limit,
+  size: Size?,
+  percent: Percent?,
+) {
+  values = drawn.map(n => Int(n))
+  by_size =
+    select(values, limit, 0, (count, n) => n - 10 * count, (edit count, _) => count += 1, size)
+  expect summary(by_size) == expected_summary(values, limit, size)
+
+  by_percent =
+    select_until(values, 9, 0, penalized_gain, count_pick, count => count >= limit, percent)
+  expect summary(by_percent) == expected_summary(values, limit, percent)
+}
+
+test "any Int setting gives plain greedy's picks for narrow gains" (
+  percents: List<Percent>,
+  setting: Int?,
+) {
+  picks =
+    select(percents, percents.size, 0, own_percent, (edit total, n) => total += n, setting).picks
+  above = percents.filter(n => not (setting is some(too_little) and n <= too_little))
+  expect picks.map(pick => Int(pick.gain)) == above.map(n => Int(n)).sorted().reversed()
+}
