@@ -1,9 +1,5 @@
 # Notes
 
-## Open questions about the spec
-- Should picking go on once nothing gains anything? Plain greedy selection does, so this does too, unless the caller passes `cutoff: 0`. With a score that can fall, that includes picks that lower it.
-- May the interface change, to rule out a panic? A cutoff of a ranged type, such as `Size?`, can become the type of the gains, and a gain outside that range then panics. README.md says to widen the cutoff first. Taking a test such as `gain => gain <= 0` in its place would rule that out, but would break every caller that passes a cutoff.
-
 ## Rules that must always hold
 1. If my score has diminishing returns, I get exactly the picks of plain greedy selection, and a tie goes to the earlier candidate.
 2. Each pick's gain is what it added to the picks before it, and never an older measurement.
@@ -13,8 +9,10 @@
 6. If my score is non-negative, never falls and has diminishing returns, the picks reach at least 63 percent of the best possible.
 7. The state that I get back has every pick added to it, in order, and nothing else.
 8. I get no pick at or below my cutoff, and none once my state is enough, even if I ask for both.
-9. If one of my functions fails, I get that failure. A NaN cutoff is refused, and so is a gain that's measured as NaN.
+9. If one of my functions fails, I get that failure. A gain that's measured as NaN is refused.
 10. If my functions return, the call ends.
+11. The type of the setting that I use as a cutoff never limits my gains, and never makes the call panic.
+12. With diminishing returns, a cutoff gives me exactly the picks of plain greedy selection, up to the first that would gain no more than the cutoff.
 
 ## Other rules
 - A gain that is seen to rise is not an error, since rounding can cause that. The new measurement is used.

@@ -16,7 +16,8 @@ fn cover(edit covered: Set<Text>, sentence: Str) {
 
 fn main() {
   sentences: List<Str> = ["the river rose", "the river rose all night", "the bridge is shut"]
-  summary = lazygreedy.select(sentences, 3, Set<Text>(), new_words, cover, cutoff: 0)
+  summary =
+    lazygreedy.select(sentences, 3, Set<Text>(), new_words, cover, cutoff: gain => gain <= 0)
   for pick in summary.picks { Console.print("+{pick.gain} {sentences[pick.index]}") }
 }
 ```
@@ -28,8 +29,8 @@ fn main() {
 demo/main.stet places sensors on a water main, with float gains. Build and run it with `stet build demo/main.stet -o tmp/demo && tmp/demo`.
 
 ## The calls
-    select(candidates, limit, start, gain, add, cutoff = none)
-    select_until(candidates, limit, start, gain, add, is_enough, cutoff = none)
+    select(candidates, limit, start, gain, add, cutoff = no_cutoff)
+    select_until(candidates, limit, start, gain, add, is_enough, cutoff = no_cutoff)
 
 | Parameter | What it is |
 |-|-|
@@ -38,14 +39,23 @@ demo/main.stet places sensors on a water main, with float gains. Build and run i
 | `start` | The starting state, of any type that holds no borrows. |
 | `gain(state, candidate)` | What the candidate would add to the score: an integer, a float or another plain ordered value. |
 | `add(edit state, candidate)` | Adds a pick to the state. |
-| `cutoff` | Stops once no candidate gains more than this. Without one, it goes on picking even at a gain of zero or less. |
+| `cutoff(gain)` | Whether a gain is too little. Stops once no candidate gains enough. Without one, it goes on picking even at a gain of zero or less. |
 | `is_enough(state)` | Stops once this is true, as when a target is reached. It's asked before each pick. |
 
 Both return a `Selection`. Its `picks` are in order, each with the candidate's `index` and its `gain`, and its `state` has all of them added.
 
-If one of your functions fails, the call fails in the same way. It fails with `NotANumber { index }` if a gain that it measures is NaN. A cutoff that's NaN panics.
+If one of your functions fails, the call fails in the same way. It fails with `NotANumber { index }` if a gain that it measures is NaN.
 
-**Give the cutoff the same type as your gains.** Stet may take the gains' type from the cutoff. With a ranged one, such as a `Size?` or your own `Percent`, the call still builds, and then panics at the first gain outside that range, even if the cutoff is `none`. Widen it first, as in `cutoff: Int? = min_percent`.
+## Giving a cutoff
+A cutoff is a test of a gain, and can't fail or have side effects. With `gain => gain <= n`, no pick gains `n` or less. `n` can be of any type that compares with your gains, such as a `Size` or your own `Percent` with Int gains, and its range doesn't limit them.
+
+| To leave out | Write |
+|-|-|
+| the picks that add nothing | `cutoff: gain => gain <= 0` |
+| those that gain no more than a setting | `cutoff: gain => gain <= setting` |
+| the same, if the setting is optional | `cutoff: gain => setting is some(n) and gain <= n` |
+
+No gain is `<=` NaN, so a setting that's NaN cuts nothing off.
 
 ## What your score has to do
 It has to have diminishing returns: a candidate's gain never rises as others are added. Then you get exactly what plain greedy selection would pick, with ties going to the earlier candidate. If the score is also non-negative and never falls, the picks reach at least 63 percent of the best that's possible within the limit, unless you stop early.
@@ -58,7 +68,7 @@ The first pick measures every candidate. Each later one takes at least one measu
 ## What's proved
 These are proved of both calls, with Int and F64 gains, and any functions of yours that have no side effects. The proofs take the candidates and the state to be Ints, though the code never looks inside either.
 
-Of every call whose cutoff isn't NaN:
+Of every call:
 - It ends, and doesn't panic, as long as your functions do the same and memory lasts.
 - It succeeds if your functions never fail and no gain is ever NaN. A `NotANumber` names a candidate whose gain is NaN in some state.
 
@@ -66,9 +76,10 @@ Of a call that succeeds:
 - No candidate is picked twice, and the limit is never passed. Without a cutoff, there are only fewer picks if the candidates run out or `is_enough` says so.
 - The returned state is what `add` makes of the starting state and the picks, in order.
 - Each pick's gain is its gain in the state just before it was added.
-- Each pick gains more than the cutoff, and none is made once `is_enough` is true.
-- Whatever the score does, a cutoff only stops it once each remaining candidate's gain has been at or below the cutoff at some point.
-- If no pick raises a remaining candidate's gain, each pick gains most of those that were left, and is the earliest of any that tie. A cutoff then never stops it while a candidate gains more.
+- The cutoff is true of no pick's gain, and no pick is made once `is_enough` is true.
+- Whatever the score does, a cutoff only stops it once each remaining candidate's gain has at some point been no more than one that the cutoff is true of.
+- If no pick raises a remaining candidate's gain, each pick gains most of those that were left, and is the earliest of any that tie.
+- With the cutoff `gain => gain <= n`, where `n` is of the gains' type and isn't NaN, each pick gains more than `n`. That cutoff only stops it once each remaining candidate has gained `n` or less at some point. If no pick raises a remaining candidate's gain, the cutoff never stops it while one gains more.
 
 For `select_until`, it's also proved that raising the limit only extends the list, whatever the score does, if both calls succeed.
 
@@ -80,10 +91,11 @@ Most of these are tested on generated problems, against plain greedy selection, 
 - The picks reach 63 percent of the best possible. That's the known bound for greedy selection (Nemhauser, Wolsey and Fisher, 1978).
 - A candidate is measured at most once in each state, never after it's picked, and only while it could still win and is above the cutoff.
 - `add` is called once for each pick, and `is_enough` is asked before anything is measured for one.
-- A failure of any of your three functions is passed on, and none of them is called after it.
+- A setting of another type than the gains, optional or not, gives plain greedy's picks down to that cutoff, and doesn't panic.
+- A setting that's NaN cuts nothing off.
+- A failure of `gain`, `add` or `is_enough` is passed on, and none of them is called after it.
 - A gain that's measured as NaN is refused.
 - It works with other types, such as a state that can't be copied or a gain that's a tuple, and with functions that have side effects.
 
 ## What's checked at run time
-- The cutoff isn't NaN, which a test confirms for both calls.
-- Two indexes into the candidates are in range. `stet add` lists them as unproved guards, though the proof that a call doesn't panic covers them for the types above.
+Two indexes into the candidates are in range. `stet add` lists them as unproved guards, though the proof that a call doesn't panic covers them for the types above.

@@ -53,11 +53,11 @@ spec fn copies<Gain: Ordered + Plain>(bounds: [Bound<Gain>], index: Int) -> Int 
 }
 
 // Measures the leader again until one leads with an exact gain, which no other can then beat.
-// Returns none if no candidate is left that could gain more than the cutoff.
+// Returns none if no candidate is left, or once the cutoff is true of a leader's gain.
 fn pop_best<Item, Gain: Ordered + Plain, E>(
   edit bounds: Heap<Bound<Gain>>,
   round: Size,
-  cutoff: Gain?,
+  cutoff: pure fn(Gain) -> Bool uses nothing,
   candidates: [Item],
   measure: fn(Item) -> Gain fails E,
 ) -> Pick<Gain>? fails NotANumber | E {
@@ -65,10 +65,8 @@ fn pop_best<Item, Gain: Ordered + Plain, E>(
 
   claim if succeeds and is_heap(before, outranks) { is_heap(bounds.items(), outranks) }
   claim if succeeds { bounds.size == before.size - Int(result is not none) }
-  claim if succeeds and result is none and cutoff is none { before.size == 0 }
-  claim if succeeds and result is some(pick) and cutoff is some(too_little) {
-    not (pick.gain <= too_little)
-  }
+  claim if succeeds and result is none and cuts_nothing_off(cutoff) { before.size == 0 }
+  claim if succeeds and result is some(pick) { not is_cut_off(pick.gain, cutoff) }
 
   claim if succeeds {
     every index: Size {
@@ -88,7 +86,7 @@ fn pop_best<Item, Gain: Ordered + Plain, E>(
     every bound in bounds.items() {
       match result {
         some(pick) => beats(pick, bound.index, bound.gain)
-        none => cutoff is some(too_little) and bound.gain <= too_little
+        none => is_at_or_below(bound.gain, cutoff)
       }
     }
   }
@@ -105,22 +103,18 @@ fn pop_best<Item, Gain: Ordered + Plain, E>(
     invariant bounds.items().count(bound => bound.round != round) <= before.size - measured
 
     leader = try bounds.peek()
-    if leader.round == round or is_cut_off(leader.gain, cutoff) { break }
+    if leader.round == round or cutoff(leader.gain) { break }
 
     index = leader.index
     bounds.replace_first(Bound.new(index, measure(candidates[index]), round), outranks)
   }
 
   best = try bounds.peek()
-  if is_cut_off(best.gain, cutoff) { return none }
+  if cutoff(best.gain) { return none }
 
   pick = Pick { index: best.index, gain: best.gain }
   bounds.pop(outranks)
   pick
-}
-
-fn is_cut_off<Gain: Ordered + Plain>(gain: Gain, cutoff: Gain?) -> Bool {
-  cutoff is some(too_little) and gain <= too_little
 }
 
 spec fn is_exact<Item, Gain: Ordered + Plain, E>(

@@ -23,32 +23,38 @@ NotANumber is Shown {
   fn text(self) -> Text { "the gain of candidate {@index} isn't a number" }
 }
 
+// The default cutoff, for which no gain is too little.
+pub fn no_cutoff<Gain>(_gain: Gain) -> Bool { false }
+
 // Picks up to `limit` candidates, each time the one that gains most, or the earliest of those that
 // tie. `gain` measures what a candidate would add to a state, and `add` adds it.
 //
 // A candidate's gain must never rise as others are added, since an earlier gain is trusted as an
 // upper bound. A failure of `gain` or `add` ends the selection, and is passed on.
 //
-// With a `cutoff`, it stops once no candidate gains more than that. So `cutoff: 0` leaves out the
-// picks that would add nothing. Widen a cutoff of a ranged type to the type of the gains first.
-// Otherwise `Gain` may be inferred from it, and a gain outside its range then panics.
+// `cutoff` tests whether a gain is too little, so `cutoff: gain => gain <= 0` leaves out the picks
+// that would add nothing. It stops once that's true of the highest of the remaining candidates'
+// latest gains. The cutoff is a test, and not a number, so that `Gain` isn't inferred from the type
+// of a setting. It is inferred from a test that declares its parameter's type, so don't give that a
+// narrower type than the gains.
 pub fn select<Item, State: Owned, Gain: Ordered + Plain, E>(
   candidates: [Item],
   limit: Size,
   take start: State,
   gain: fn(State, Item) -> Gain fails E,
   add: fn(edit State, Item) fails E,
-  cutoff: Gain? = none,
+  cutoff: pure fn(Gain) -> Bool uses nothing = no_cutoff,
 ) -> Selection<State, Gain> fails NotANumber | E {
-  require cutoff == cutoff  // It can't be NaN.
-
   claim if succeeds {
     result.runs_from(old start) and result.has_true_gains(candidates, gain)
   }
 
   claim if succeeds { result.picks.size <= limit and result.has_no_repeats() }
-  claim if succeeds { result.gains_more_than(cutoff) }
-  claim if succeeds and cutoff is none { result.picks.size == min(limit, candidates.size) }
+  claim if succeeds { result.picked_nothing_cut_off(cutoff) }
+  claim if succeeds and cuts_nothing_off(cutoff) {
+    result.picks.size == min(limit, candidates.size)
+  }
+
   claim if succeeds {
     result.picks.size == limit or result.left_only_what_fell_to(cutoff, candidates, gain)
   }
@@ -70,18 +76,16 @@ pub fn select_until<Item, State: Owned, Gain: Ordered + Plain, E>(
   gain: fn(State, Item) -> Gain fails E,
   add: fn(edit State, Item) fails E,
   is_enough: fn(State) -> Bool fails E,
-  cutoff: Gain? = none,
+  cutoff: pure fn(Gain) -> Bool uses nothing = no_cutoff,
 ) -> Selection<State, Gain> fails NotANumber | E {
-  require cutoff == cutoff  // It can't be NaN.
-
   claim if succeeds {
     result.runs_from(old start) and result.has_true_gains(candidates, gain)
   }
 
   claim if succeeds { result.picks.size <= limit and result.has_no_repeats() }
-  claim if succeeds { result.gains_more_than(cutoff) }
+  claim if succeeds { result.picked_nothing_cut_off(cutoff) }
   claim if succeeds { result.picked_only_until(is_enough) }
-  claim if succeeds and cutoff is none {
+  claim if succeeds and cuts_nothing_off(cutoff) {
     result.picks.size == min(limit, candidates.size) or is_enough(result.state) returns true
   }
 
@@ -112,7 +116,7 @@ pub fn select_until<Item, State: Owned, Gain: Ordered + Plain, E>(
     invariant selection.picks.size == round and selection.runs_from(old start)
 
     // None of the picks so far was made after it should have stopped.
-    invariant selection.gains_more_than(cutoff) and selection.picked_only_until(is_enough)
+    invariant selection.picked_nothing_cut_off(cutoff) and selection.picked_only_until(is_enough)
 
     // The rules hold for the picks so far, and the heap has a bound for each candidate that's left.
     invariant selection.has_no_repeats() and selection.has_true_gains(candidates, gain)

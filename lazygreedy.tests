@@ -10,7 +10,16 @@ fn as_pairs<Gain: Plain>(picks: [Pick<Gain>]) -> List<(Int, Gain)> {
 }
 
 fn pick_words(words: [Str], limit: Size, cutoff: Int? = none) -> List<(Int, Int)> {
-  as_pairs(select(words, limit, Set<u8>(), new_letters, cover, cutoff).picks)
+  as_pairs(
+    select(
+      words,
+      limit,
+      Set<u8>(),
+      new_letters,
+      cover,
+      gain => cutoff is some(too_little) and gain <= too_little,
+    ).picks
+  )
 }
 
 test "picks come in order, each with what it added to those before it" {
@@ -40,10 +49,17 @@ test "gains count from the starting state, and the final state has every pick" {
 // Lists the words that a selection measures, in order.
 fn measured_words(words: [Str], limit: Size, cutoff: Int? = none) -> List<Text> {
   var measured = List<Text>()
-  _ = select(words, limit, Set<u8>(), (covered, word) => {
-    measured.push(word)
-    new_letters(covered, word)
-  }, cover, cutoff)
+  _ = select(
+    words,
+    limit,
+    Set<u8>(),
+    (covered, word) => {
+      measured.push(word)
+      new_letters(covered, word)
+    },
+    cover,
+    gain => cutoff is some(too_little) and gain <= too_little,
+  )
 
   measured
 }
@@ -89,8 +105,15 @@ test "it stops with the pick that reaches a target, and measures nothing after i
 test "with a target and a cutoff, whichever comes first stops it" {
   words: List<Str> = ["ab", "cde", "f"]
   (target, cutoff, expected_picks) = each((0, 0, 0), (3, 0, 1), (5, 1, 2), (9, 2, 1), (9, 3, 0))
-  selection =
-    select_until(words, 3, Set<u8>(), new_letters, cover, covered => covered.size >= target, cutoff)
+  selection = select_until(
+    words,
+    3,
+    Set<u8>(),
+    new_letters,
+    cover,
+    covered => covered.size >= target,
+    gain => gain <= cutoff,
+  )
 
   expect as_pairs(selection.picks) == pick_words(words, expected_picks)
 }
@@ -153,7 +176,14 @@ test "a gain that rises by a rounding error is reported as it was measured" {
 
 test "a gain that rises by a rounding error doesn't bring on the cutoff" {
   gains = [[0.3, 0.3], [0.3, 0.1 + 0.2]]
-  selection = select(gains, 2, 0, (round, row) => row[round], (edit round, _) => round += 1, 0.0)
+  selection = select(
+    gains,
+    2,
+    0,
+    (round, row) => row[round],
+    (edit round, _) => round += 1,
+    gain => gain <= 0.0,
+  )
   expect as_pairs(selection.picks) == [(0, 0.3), (1, 0.1 + 0.2)]
 }
 
@@ -189,8 +219,14 @@ test "the state can be of a type that can't be copied" {
 }
 
 fn pick_tuples(gains: [(Int, F64)], cutoff: (Int, F64)? = none) -> List<Int> {
-  select(gains, gains.size, (), (_, gain) => gain, (edit _, _) => {}, cutoff).picks
-    .map(pick => Int(pick.index))
+  select(
+    gains,
+    gains.size,
+    (),
+    (_, gain) => gain,
+    (edit _, _) => {},
+    gain => cutoff is some(too_little) and gain <= too_little,
+  ).picks.map(pick => Int(pick.index))
 }
 
 test "a gain can be a tuple, and a NaN inside it is refused" {

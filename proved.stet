@@ -11,10 +11,8 @@ pub fn proved_select<Gain: Ordered + Plain, E>(
   start: Int,
   gain: fn(Int, Int) -> Gain fails E,
   add: fn(edit Int, Int) fails E,
-  cutoff: Gain?,
+  cutoff: pure fn(Gain) -> Bool uses nothing,
 ) -> Selection<Int, Gain> fails NotANumber | E {
-  require cutoff == cutoff
-
   claim terminates
   claim never panics
   claim if succeeds { is_built_by(result, start, candidates, add) }
@@ -31,10 +29,8 @@ pub fn proved_select_until<Gain: Ordered + Plain, E>(
   gain: fn(Int, Int) -> Gain fails E,
   add: fn(edit Int, Int) fails E,
   is_enough: fn(Int) -> Bool fails E,
-  cutoff: Gain?,
+  cutoff: pure fn(Gain) -> Bool uses nothing,
 ) -> Selection<Int, Gain> fails NotANumber | E {
-  require cutoff == cutoff
-
   claim terminates
   claim never panics
   claim if succeeds { is_built_by(result, start, candidates, add) }
@@ -47,6 +43,54 @@ pub fn proved_select_until<Gain: Ordered + Plain, E>(
   select_until(candidates, limit, start, gain, add, is_enough, cutoff)
 }
 
+// The calls' own claims are about any test. These say what they come to for a plain threshold, and
+// for a call that gives no cutoff.
+pub fn select_above<Gain: Ordered + Plain, E>(
+  candidates: [Int],
+  limit: Size,
+  start: Int,
+  gain: fn(Int, Int) -> Gain fails E,
+  add: fn(edit Int, Int) fails E,
+  threshold: Gain?,
+) -> Selection<Int, Gain> fails NotANumber | E {
+  require threshold == threshold
+
+  claim if succeeds { gains_more_than(result, threshold) }
+  claim if succeeds and threshold is none { result.picks.size == min(limit, candidates.size) }
+  claim if succeeds {
+    result.picks.size == limit or left_only_too_little(result, threshold, candidates, gain)
+  }
+
+  too_little = threshold else return select(candidates, limit, start, gain, add)
+  select(candidates, limit, start, gain, add, measured => measured <= too_little)
+}
+
+pub fn select_until_above<Gain: Ordered + Plain, E>(
+  candidates: [Int],
+  limit: Size,
+  start: Int,
+  gain: fn(Int, Int) -> Gain fails E,
+  add: fn(edit Int, Int) fails E,
+  is_enough: fn(Int) -> Bool fails E,
+  threshold: Gain?,
+) -> Selection<Int, Gain> fails NotANumber | E {
+  require threshold == threshold
+
+  claim if succeeds { gains_more_than(result, threshold) }
+  claim if succeeds and threshold is none {
+    result.picks.size == min(limit, candidates.size) or is_enough(result.state) returns true
+  }
+
+  claim if succeeds {
+    result.picks.size == limit
+      or is_enough(result.state) returns true
+      or left_only_too_little(result, threshold, candidates, gain)
+  }
+
+  too_little = threshold else return select_until(candidates, limit, start, gain, add, is_enough)
+  select_until(candidates, limit, start, gain, add, is_enough, measured => measured <= too_little)
+}
+
 // This holds for any score, with or without diminishing returns.
 pub proof fn higher_limit_extends_the_list<Gain: Ordered + Plain, E>(
   candidates: [Int],
@@ -56,9 +100,8 @@ pub proof fn higher_limit_extends_the_list<Gain: Ordered + Plain, E>(
   gain: fn(Int, Int) -> Gain fails E,
   add: fn(edit Int, Int) fails E,
   is_enough: fn(Int) -> Bool fails E,
-  cutoff: Gain?,
+  cutoff: pure fn(Gain) -> Bool uses nothing,
 ) {
-  require cutoff == cutoff
   require limit <= higher
 
   claim if select_until(candidates, limit, start, gain, add, is_enough, cutoff) returns shorter
@@ -89,6 +132,37 @@ spec fn is_built_by<Gain, E>(
         and after_adding(add, history[round].state, candidates[pick.index]) returns next
         and next == history[round + 1].state
     }
+}
+
+spec fn gains_more_than<Gain: Ordered + Plain>(
+  selection: Selection<Int, Gain>,
+  threshold: Gain?,
+) -> Bool {
+  every pick in selection.picks {
+    if threshold is some(too_little) { pick.gain > too_little }
+  }
+}
+
+// Each candidate that's left has gained no more than the threshold at some point. If no gain rose,
+// that's true of it in the final state.
+spec fn left_only_too_little<Gain: Ordered + Plain, E>(
+  selection: Selection<Int, Gain>,
+  threshold: Gain?,
+  candidates: [Int],
+  gain: fn(Int, Int) -> Gain fails E,
+) -> Bool {
+  every index, item in candidates {
+    if selection.is_left(index, selection.picks.size) {
+      threshold is some(too_little)
+        and (any round in 0..selection.history.size {
+          gain(selection.history[round].state, item) returns measured and measured <= too_little
+        })
+        and if selection.gains_never_rose(candidates, gain)
+            and gain(selection.state, item) returns now {
+              now <= too_little
+            }
+    }
+  }
 }
 
 // Neither function ever fails on a candidate, and no gain is NaN.
@@ -132,10 +206,13 @@ pub fn select_by_floats<E>(
   gain: fn(Int, Int) -> F64 fails E,
   add: fn(edit Int, Int) fails E,
   is_enough: fn(Int) -> Bool fails E,
-  cutoff: F64?,
+  cutoff: pure fn(F64) -> Bool uses nothing,
+  threshold: F64?,
 ) fails NotANumber | E {
   _ = proved_select(candidates, limit, start, gain, add, cutoff)
   _ = proved_select_until(candidates, limit, start, gain, add, is_enough, cutoff)
+  _ = select_above(candidates, limit, start, gain, add, threshold)
+  _ = select_until_above(candidates, limit, start, gain, add, is_enough, threshold)
 }
 
 // A call in `select_by_floats` wouldn't have the lemma proved for floats, so they get a claim.
@@ -147,9 +224,8 @@ pub proof fn higher_limit_extends_the_list_by_floats<E>(
   gain: fn(Int, Int) -> F64 fails E,
   add: fn(edit Int, Int) fails E,
   is_enough: fn(Int) -> Bool fails E,
-  cutoff: F64?,
+  cutoff: pure fn(F64) -> Bool uses nothing,
 ) {
-  require cutoff == cutoff
   require limit <= higher
 
   claim if select_until(candidates, limit, start, gain, add, is_enough, cutoff) returns shorter

@@ -14,6 +14,10 @@ fn outcome<State, Item, Gain: Plain, E>(
   gain(state, item) catch _ { return none }
 }
 
+// Claims ask the cutoff through this. If they called it directly, the prover couldn't read one
+// that's a named function of a float, such as the default.
+fn is_cut_off<Gain>(gain: Gain, cutoff: fn(Gain) -> Bool) -> Bool { cutoff(gain) }
+
 // The history begins with the starting state, gains one for each pick, and ends with the final one.
 spec fn Selection.runs_from(self, start: State) -> Bool {
   @history.size == @picks.size + 1
@@ -22,7 +26,7 @@ spec fn Selection.runs_from(self, start: State) -> Bool {
 }
 
 // The candidate wasn't picked before this round.
-spec fn Selection.is_left(self, index: Int, round: Int) -> Bool {
+internal spec fn Selection.is_left(self, index: Int, round: Int) -> Bool {
   every earlier, pick in @picks { earlier >= round or pick.index != index }
 }
 
@@ -43,11 +47,20 @@ spec fn Selection.has_true_gains<State, Gain: Ordered + Plain, Item, E>(
   }
 }
 
-// Every pick gains more than the cutoff, if there is one.
-spec fn Selection.gains_more_than<State, Gain: Ordered + Plain>(self, cutoff: Gain?) -> Bool {
-  every pick in @picks {
-    if cutoff is some(too_little) { pick.gain > too_little }
-  }
+spec fn cuts_nothing_off<Gain: Ordered + Plain>(cutoff: fn(Gain) -> Bool) -> Bool {
+  every gain: Gain { not is_cut_off(gain, cutoff) }
+}
+
+// The cutoff is true of this gain or a higher one. For `gain => gain <= n`, that's `gain <= n`.
+spec fn is_at_or_below<Gain: Ordered + Plain>(gain: Gain, cutoff: fn(Gain) -> Bool) -> Bool {
+  any too_little: Gain { gain <= too_little and is_cut_off(too_little, cutoff) }
+}
+
+spec fn Selection.picked_nothing_cut_off<State, Gain: Ordered + Plain>(
+  self,
+  cutoff: fn(Gain) -> Bool,
+) -> Bool {
+  every pick in @picks { not is_cut_off(pick.gain, cutoff) }
 }
 
 // No pick was added to a state that was already enough.
@@ -61,7 +74,7 @@ spec fn Selection.picked_only_until<State, Gain, E>(
 
 // Diminishing returns, as far as this selection could tell: no pick raised the gain of a candidate
 // that was left, whether or not that was measured.
-spec fn Selection.gains_never_rose<State, Gain: Ordered + Plain, Item, E>(
+internal spec fn Selection.gains_never_rose<State, Gain: Ordered + Plain, Item, E>(
   self,
   candidates: [Item],
   gain: fn(State, Item) -> Gain fails E,
@@ -98,13 +111,13 @@ spec fn beats<Gain: Ordered + Plain>(pick: Pick<Gain>, index: Int, gain: Gain) -
 // Any candidates that are left gain no more than the cutoff.
 spec fn Selection.left_nothing_above<State, Gain: Ordered + Plain, Item, E>(
   self,
-  cutoff: Gain?,
+  cutoff: fn(Gain) -> Bool,
   candidates: [Item],
   gain: fn(State, Item) -> Gain fails E,
 ) -> Bool {
   every index, item in candidates {
     if @is_left(index, @picks.size) and outcome(gain, @state, item) is some(rival) {
-      cutoff is some(too_little) and rival <= too_little
+      is_at_or_below(rival, cutoff)
     }
   }
 }
@@ -112,14 +125,14 @@ spec fn Selection.left_nothing_above<State, Gain: Ordered + Plain, Item, E>(
 // Each candidate that's left gained no more than the cutoff, in at least one state of the history.
 spec fn Selection.left_only_what_fell_to<State, Gain: Ordered + Plain, Item, E>(
   self,
-  cutoff: Gain?,
+  cutoff: fn(Gain) -> Bool,
   candidates: [Item],
   gain: fn(State, Item) -> Gain fails E,
 ) -> Bool {
   every index, item in candidates {
     if @is_left(index, @picks.size) {
-      cutoff is some(too_little) and any round in 0..@history.size {
-        gain(@history[round].state, item) returns measured and measured <= too_little
+      any round in 0..@history.size {
+        gain(@history[round].state, item) returns measured and is_at_or_below(measured, cutoff)
       }
     }
   }

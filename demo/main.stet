@@ -36,7 +36,8 @@ fn main() {
   all_missed = junctions.map(junction => junction.homes)
 
   // There's money for six sensors, but one is only worth it if it protects more than 100 homes.
-  selection = lazygreedy.select(junctions, 6, all_missed, homes_gained, place, cutoff: 100)
+  selection =
+    lazygreedy.select(junctions, 6, all_missed, homes_gained, place, cutoff: homes => homes <= 100)
   for pick in selection.picks {
     Console.print("{junctions[pick.index].name} protects {pick.gain.to_fixed(0)} more homes")
   }

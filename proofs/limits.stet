@@ -11,10 +11,9 @@ proof fn rounds_ignore_the_limit<Gain: Ordered + Plain, E>(
   gain: fn(Int, Int) -> Gain fails E,
   add: fn(edit Int, Int) fails E,
   is_enough: fn(Int) -> Bool fails E,
-  cutoff: Gain?,
+  cutoff: pure fn(Gain) -> Bool uses nothing,
   rounds: Size,
 ) {
-  require cutoff == cutoff
   require rounds <= limit <= higher
   require select_until<Int, Int, Gain, E>.given(
     candidates, limit, start, gain, add, is_enough, cutoff,
@@ -57,10 +56,9 @@ proof fn picks_are_kept<Gain: Ordered + Plain, E>(
   gain: fn(Int, Int) -> Gain fails E,
   add: fn(edit Int, Int) fails E,
   is_enough: fn(Int) -> Bool fails E,
-  cutoff: Gain?,
+  cutoff: pure fn(Gain) -> Bool uses nothing,
   rounds: Size,
 ) {
-  require cutoff == cutoff
   require rounds <= limit
   require select_until<Int, Int, Gain, E>.given(
     candidates, limit, start, gain, add, is_enough, cutoff,

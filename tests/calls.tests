@@ -45,7 +45,7 @@ fn solve(problem: Problem, edit log: CallLog) -> List<Pick<i8>> {
         Recorder.record(:is_enough)
         round >= problem.target
       },
-      problem.cutoff,
+      gain => problem.cutoff is some(too_little) and gain <= too_little,
     ).picks
   }
 }

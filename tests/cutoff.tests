@@ -1,14 +1,19 @@
-// Checks what the calls accept as a cutoff.
+// Checks the floats that a cutoff can compare a gain with.
 import lazygreedy { select, select_until }
-import sim
-import tasks
 
 type EntryPoint = select | select_until
 
-// Selects from candidates that are their own gains, in a task that contains any panic.
-fn count_picks(entry: EntryPoint, gains: [F64], limit: Size, cutoff: F64) -> Int {
-  tasks.isolated(() => match entry {
-    :select => select(gains, limit, (), (_, gain) => gain, (edit _, _) => {}, cutoff).picks.size
+// Selects from candidates that are their own gains.
+fn count_picks(entry: EntryPoint, gains: [F64], limit: Size, too_little: F64) -> Int {
+  match entry {
+    :select => select(
+      gains,
+      limit,
+      (),
+      (_, gain) => gain,
+      (edit _, _) => {},
+      gain => gain <= too_little,
+    ).picks.size
     :select_until => select_until(
       gains,
       limit,
@@ -16,34 +21,18 @@ fn count_picks(entry: EntryPoint, gains: [F64], limit: Size, cutoff: F64) -> Int
       (_, gain) => gain,
       (edit _, _) => {},
       _ => false,
-      cutoff,
+      gain => gain <= too_little,
     ).picks.size
-  })
+  }
 }
 
-test "a cutoff that isn't a number panics, even if there's nothing to pick" {
+test "a setting that isn't a number cuts nothing off" {
   (entry, limit) = (each(EntryPoint.all), each(0, 2))
-  sim.allow_panics(1)
-  expect count_picks(entry, [1.0, 2.0], limit, 0.0 / 0.0) fails tasks.StopReport {
-    reason: :panic,
-    ..,
-  }
+  expect count_picks(entry, [-F64.infinity(), 2.0], limit, 0.0 / 0.0) == limit
 }
 
 test "any other float is a cutoff" {
   (entry, huge) = (each(EntryPoint.all), F64.infinity())
   (cutoff, expected) = each((-huge, 3), (-0.0, 2), (0.0, 2), (1.5, 1), (huge, 0))
   expect count_picks(entry, [-huge, 0.0, 1.5, huge], 4, cutoff) == expected
-}
-
-type Percent = Int where 0 <= it <= 100
-
-fn own_gain(_state: (), gain: Int) -> Int { gain }
-
-// Passed as it is, such a cutoff would make every gain a Percent. README.md gives this way around.
-test "a cutoff of a ranged type, once widened, doesn't limit the gains" {
-  percent: Percent? = each(some(10), none)
-  cutoff: Int? = percent
-  picks = select([40, -5, 250, 10], 4, (), own_gain, (edit _, _) => {}, cutoff).picks
-  expect picks.map(pick => pick.gain) == if percent is none { [250, 40, 10, -5] } else { [250, 40] }
 }

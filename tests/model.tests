@@ -64,7 +64,7 @@ test "raising the limit only extends the list" (sensors: List<Readings>, limit: 
 
 test "a cutoff keeps just the picks that gain more" (sensors: List<Readings>, cutoff: Reading) {
   all = plain_greedy(sensors, sensors.size, no_readings)
-  selection = select(sensors, sensors.size, no_readings, gain, add, cutoff: Int(cutoff))
+  selection = select(sensors, sensors.size, no_readings, gain, add, cutoff: n => n <= cutoff)
   expect selection.picks == all.filter(pick => pick.gain > cutoff)
   expect score(selection.state) == selection.picks.sum(pick => pick.gain)
 }
@@ -90,7 +90,7 @@ test "it stops at the limit, the target or the cutoff, whichever comes first" (
     gain,
     add,
     best => score(best) >= target,
-    cutoff.map(n => Int(n)),
+    n => cutoff is some(too_little) and n <= too_little,
   )
   expect selection.picks == picks
   expect selection.state == state

@@ -20,8 +20,16 @@ fn summary<Gain: Shown>(selection: Selection<Int, Gain>) -> Text {
 
 test "a setting that's none doesn't limit the gains" {
   setting: Size? = none
-  named = select([5, -3], 2, 0, own_gain, add, setting)
-  inlined = select([5, -3], 2, 0, (_, n) => n, (edit total, n) => total += n, setting)
+  named =
+    select([5, -3], 2, 0, own_gain, add, gain => setting is some(too_little) and gain <= too_little)
+  inlined = select(
+    [5, -3],
+    2,
+    0,
+    (_, n) => n,
+    (edit total, n) => total += n,
+    gain => setting is some(too_little) and gain <= too_little,
+  )
   expect summary(named) == "[0:5 1:-3] 2"
   expect summary(inlined) == "[0:5 1:-3] 2"
 }
@@ -30,23 +38,39 @@ const mixed = [40, -5, 250, 10]
 
 test "gains may be above or below the range of the setting" {
   setting: Percent = 10
-  named = select(mixed, 4, 0, own_gain, add, setting)
-  inlined = select(mixed, 4, 0, (_, n) => n, (edit total, n) => total += n, setting)
+  named = select(mixed, 4, 0, own_gain, add, gain => gain <= setting)
+  inlined = select(mixed, 4, 0, (_, n) => n, (edit total, n) => total += n, gain => gain <= setting)
   expect summary(named) == "[2:250 0:40] 290"
   expect summary(inlined) == "[2:250 0:40] 290"
 }
 
 test "gains may be above or below the range of an optional setting" {
   setting: Percent? = 10
-  named = select(mixed, 4, 0, own_gain, add, setting)
-  inlined = select(mixed, 4, 0, (_, n) => n, (edit total, n) => total += n, setting)
+  named =
+    select(mixed, 4, 0, own_gain, add, gain => setting is some(too_little) and gain <= too_little)
+  inlined = select(
+    mixed,
+    4,
+    0,
+    (_, n) => n,
+    (edit total, n) => total += n,
+    gain => setting is some(too_little) and gain <= too_little,
+  )
   expect summary(named) == "[2:250 0:40] 290"
   expect summary(inlined) == "[2:250 0:40] 290"
 }
 
 test "a setting doesn't limit the gains on the way to a target" {
   setting: Percent? = 10
-  named = select_until(mixed, 4, 0, own_gain, add, total => total >= 250, setting)
+  named = select_until(
+    mixed,
+    4,
+    0,
+    own_gain,
+    add,
+    total => total >= 250,
+    gain => setting is some(too_little) and gain <= too_little,
+  )
   inlined = select_until(
     mixed,
     4,
@@ -54,7 +78,7 @@ test "a setting doesn't limit the gains on the way to a target" {
     (_, n) => n,
     (edit total, n) => total += n,
     total => total >= 250,
-    setting,
+    gain => setting is some(too_little) and gain <= too_little,
   )
   expect summary(named) == "[2:250] 250"
   expect summary(inlined) == "[2:250] 250"
@@ -62,9 +86,15 @@ test "a setting doesn't limit the gains on the way to a target" {
 
 test "a gain may leave the range of the setting after a pick" {
   setting: Size = 1
-  named = select([9, 8, 7], 3, 0, penalized_gain, count_pick, setting)
-  inlined =
-    select([9, 8, 7], 3, 0, (count, n) => n - 10 * count, (edit count, _) => count += 1, setting)
+  named = select([9, 8, 7], 3, 0, penalized_gain, count_pick, gain => gain <= setting)
+  inlined = select(
+    [9, 8, 7],
+    3,
+    0,
+    (count, n) => n - 10 * count,
+    (edit count, _) => count += 1,
+    gain => gain <= setting,
+  )
   expect summary(named) == "[0:9] 1"
   expect summary(inlined) == "[0:9] 1"
 }
@@ -72,8 +102,10 @@ test "a gain may leave the range of the setting after a pick" {
 test "the setting may be outside the range of the gains" {
   percents: List<Percent> = [5, 0]
   (setting, expected) = each((-1, "[0:5 1:0] 5"), (200, "[] 0"))
-  named = select(percents, 2, 0, own_percent, (edit total, n) => total += n, setting)
-  inlined = select(percents, 2, 0, (_, n) => n, (edit total, n) => total += n, setting)
+  named =
+    select(percents, 2, 0, own_percent, (edit total, n) => total += n, gain => gain <= setting)
+  inlined =
+    select(percents, 2, 0, (_, n) => n, (edit total, n) => total += n, gain => gain <= setting)
   expect summary(named) == expected
   expect summary(inlined) == expected
 }
@@ -81,8 +113,8 @@ test "the setting may be outside the range of the gains" {
 test "only a cutoff leaves out the picks that add nothing" {
   expect summary(select([0, 3, -2], 3, 0, own_gain, add)) == "[1:3 0:0 2:-2] 1"
   expect summary(select([0, 3, -2], 3, 0, (_, n) => n, add)) == "[1:3 0:0 2:-2] 1"
-  expect summary(select([0, 3, -2], 3, 0, own_gain, add, cutoff: 0)) == "[1:3] 3"
-  expect summary(select([0, 3, -2], 3, 0, (_, n) => n, add, cutoff: 0)) == "[1:3] 3"
+  expect summary(select([0, 3, -2], 3, 0, own_gain, add, cutoff: gain => gain <= 0)) == "[1:3] 3"
+  expect summary(select([0, 3, -2], 3, 0, (_, n) => n, add, cutoff: gain => gain <= 0)) == "[1:3] 3"
 }
 
 type Limit = Int where 0 <= it <= 9
@@ -108,11 +140,17 @@ test "any setting of a narrow type gives plain greedy's picks" (
   percent: Percent,
 ) {
   values = drawn.map(n => Int(n))
-  by_size = select(values, limit, 0, penalized_gain, count_pick, size)
+  by_size = select(values, limit, 0, penalized_gain, count_pick, gain => gain <= size)
   expect summary(by_size) == expected_summary(values, limit, size)
 
-  by_percent =
-    select(values, limit, 0, (count, n) => n - 10 * count, (edit count, _) => count += 1, percent)
+  by_percent = select(
+    values,
+    limit,
+    0,
+    (count, n) => n - 10 * count,
+    (edit count, _) => count += 1,
+    gain => gain <= percent,
+  )
   expect summary(by_percent) == expected_summary(values, limit, percent)
 
   until = select_until(
@@ -122,7 +160,7 @@ test "any setting of a narrow type gives plain greedy's picks" (
     (count, n) => n - 10 * count,
     (edit count, _) => count += 1,
     count => count >= limit,
-    size,
+    gain => gain <= size,
   )
   expect summary(until) == expected_summary(values, limit, size)
 }
@@ -134,12 +172,25 @@ test "any optional setting of a narrow type gives plain greedy's picks" (
   percent: Percent?,
 ) {
   values = drawn.map(n => Int(n))
-  by_size =
-    select(values, limit, 0, (count, n) => n - 10 * count, (edit count, _) => count += 1, size)
+  by_size = select(
+    values,
+    limit,
+    0,
+    (count, n) => n - 10 * count,
+    (edit count, _) => count += 1,
+    gain => size is some(too_little) and gain <= too_little,
+  )
   expect summary(by_size) == expected_summary(values, limit, size)
 
-  by_percent =
-    select_until(values, 9, 0, penalized_gain, count_pick, count => count >= limit, percent)
+  by_percent = select_until(
+    values,
+    9,
+    0,
+    penalized_gain,
+    count_pick,
+    count => count >= limit,
+    gain => percent is some(too_little) and gain <= too_little,
+  )
   expect summary(by_percent) == expected_summary(values, limit, percent)
 }
 
@@ -147,8 +198,14 @@ test "any Int setting gives plain greedy's picks for narrow gains" (
   percents: List<Percent>,
   setting: Int?,
 ) {
-  picks =
-    select(percents, percents.size, 0, own_percent, (edit total, n) => total += n, setting).picks
+  picks = select(
+    percents,
+    percents.size,
+    0,
+    own_percent,
+    (edit total, n) => total += n,
+    gain => setting is some(too_little) and gain <= too_little,
+  ).picks
   above = percents.filter(n => not (setting is some(too_little) and n <= too_little))
   expect picks.map(pick => Int(pick.gain)) == above.map(n => Int(n)).sorted().reversed()
 }
