@@ -57,6 +57,8 @@ A cutoff is a test of a gain, and can't fail or have side effects. With `gain =>
 
 No gain is `<=` NaN, so a setting that's NaN cuts nothing off.
 
+**Any test follows one rule:** picking stops as soon as it's true of the highest gain on record among the remaining candidates, which may have been measured before the last pick. So a test such as `gain => gain == 2` ends the selection, and doesn't skip a candidate.
+
 ## What your score has to do
 It has to have diminishing returns: a candidate's gain never rises as others are added. Then you get exactly what plain greedy selection would pick, with ties going to the earlier candidate. If the score is also non-negative and never falls, the picks reach at least 63 percent of the best that's possible within the limit, unless you stop early.
 
@@ -93,6 +95,7 @@ Most of these are tested on generated problems, against plain greedy selection, 
 - `add` is called once for each pick, and `is_enough` is asked before anything is measured for one.
 - A setting of another type than the gains, optional or not, gives plain greedy's picks down to that cutoff, and doesn't panic.
 - A setting that's NaN cuts nothing off.
+- Any test stops it exactly when it's first true of the highest gain on record.
 - A failure of `gain`, `add` or `is_enough` is passed on, and none of them is called after it.
 - A gain that's measured as NaN is refused.
 - It works with other types, such as a state that can't be copied or a gain that's a tuple, and with functions that have side effects.
