@@ -59,6 +59,8 @@ No gain is `<=` NaN, so a setting that's NaN cuts nothing off.
 
 **Any test follows one rule:** picking stops as soon as it's true of the highest gain on record among the remaining candidates, which may have been measured before the last pick. So a test such as `gain => gain == 2` ends the selection, and doesn't skip a candidate.
 
+**Don't give the test's parameter a narrower type than your gains.** Stet takes the gains' type from a test that declares one, such as `(gain: Percent) => …` or a named `fn is_low(gain: Percent)`, and the call then panics at the first gain outside that range. So does a test that passes the gain on to such a function, or to a generic one that takes the gain and the setting as one type. The forms in the table are safe, and so is a named test that takes the type of your gains.
+
 ## What your score has to do
 It has to have diminishing returns: a candidate's gain never rises as others are added. Then you get exactly what plain greedy selection would pick, with ties going to the earlier candidate. If the score is also non-negative and never falls, the picks reach at least 63 percent of the best that's possible within the limit, unless you stop early.
 

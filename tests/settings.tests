@@ -117,6 +117,20 @@ test "only a cutoff leaves out the picks that add nothing" {
   expect summary(select([0, 3, -2], 3, 0, (_, n) => n, add, cutoff: gain => gain <= 0)) == "[1:3] 3"
 }
 
+fn is_at_most(gain: Int, setting: Percent) -> Bool { gain <= setting }
+
+test "a named test that takes the type of the gains doesn't limit them" {
+  selection =
+    select(mixed, 4, 0, (_, n) => n, (edit total, n) => total += n, x => is_at_most(x, 10))
+  expect summary(selection) == "[2:250 0:40] 290"
+}
+
+test "a setting may be an integer of another width or sign" {
+  (byte, unsigned) = (u8(10), u64(10))
+  expect summary(select(mixed, 4, 0, own_gain, add, gain => gain <= byte)) == "[2:250 0:40] 290"
+  expect summary(select(mixed, 4, 0, own_gain, add, gain => gain <= unsigned)) == "[2:250 0:40] 290"
+}
+
 type Limit = Int where 0 <= it <= 9
 
 // The summary of plain greedy selection by `penalized_gain`, up to the first pick that would gain
