@@ -117,11 +117,12 @@ test "only a cutoff leaves out the picks that add nothing" {
   expect summary(select([0, 3, -2], 3, 0, (_, n) => n, add, cutoff: gain => gain <= 0)) == "[1:3] 3"
 }
 
-fn is_at_most(gain: Int, setting: Percent) -> Bool { gain <= setting }
+const low: Percent = 10
+
+fn is_low(gain: Int) -> Bool { gain <= low }
 
 test "a named test that takes the type of the gains doesn't limit them" {
-  selection =
-    select(mixed, 4, 0, (_, n) => n, (edit total, n) => total += n, x => is_at_most(x, 10))
+  selection = select(mixed, 4, 0, (_, n) => n, (edit total, n) => total += n, is_low)
   expect summary(selection) == "[2:250 0:40] 290"
 }
 
