@@ -1,6 +1,8 @@
 # Notes
 
 ## Rules that must always hold
+With a limit on the number of picks:
+
 1. If my score has diminishing returns, I get exactly the picks of plain greedy selection, and a tie goes to the earlier candidate.
 2. Each pick's gain is what it added to the picks before it, and never an older measurement.
 3. Whatever my score does, I get no candidate twice, and no more picks than my limit. I only get fewer if the candidates run out, my state is enough, or each one that's left has been measured at or below my cutoff.
@@ -14,5 +16,17 @@
 11. The type of the setting that I use as a cutoff never limits my gains, and never makes the call panic.
 12. With diminishing returns, a cutoff gives me exactly the picks of plain greedy selection, up to the first that would gain no more than the cutoff.
 
+With a budget, rules 8 to 11 hold too, rule 5 holds within each run, and so do these:
+
+13. Whatever my score does, my picks never cost more than my budget, and the amount spent is the sum of their costs.
+14. Whatever my score does, I get no candidate twice, each gain is what that pick added, and the state holds just the returned picks, in order.
+15. With diminishing returns, and any cutoff a plain threshold, I get exactly what the two runs would give if they measured everything for each pick. If my score is also non-negative and never falls, and I give no cutoff or target, that's at least 40 percent of the best possible within the budget.
+16. The run by value takes free candidates first, highest gain first, and then the most gain per unit of cost. The run by gain takes the highest gain. A tie goes to the earlier candidate. Each run ends when nothing that's left fits, or its state is enough.
+17. I get the run whose state is enough, if just one's is. If both are, I get the one that spent less, and then the one that gained more. If neither is, I get the one that gained more, and then the one that spent less. If they still tie, I get the run by value.
+18. A candidate that's measured at zero or less, or at a gain that my cutoff is true of, is dropped from that run, even if it's free. Picking goes on with the others.
+19. Whole numbers are compared and added up exactly. The type of a gain, a cost or the budget never limits another of them, or a total.
+20. Each cost is asked for at most once, and a negative cost or budget is refused before anything is measured. A candidate is never measured when it doesn't fit, and the runs share their measurements of the starting state.
+
 ## Other rules
 - A gain that is seen to rise is not an error, since rounding can cause that. The new measurement is used.
+- A negative cost is refused even if the starting state is already enough, so every cost is asked for first.
