@@ -1,0 +1,104 @@
+// The arithmetic that a budget needs of its gains: dividing one by a cost, and adding them up.
+
+part of lazygreedy
+
+// A whole number or a float. It's widened before any arithmetic, so its own range limits nothing.
+pub trait Amount: Ordered + Plain {
+  type Wide: Arithmetic
+  widened(self) -> Self.Wide uses nothing
+}
+
+pub u8 is Amount {
+  fn widened(self) -> i128 { self }
+}
+
+pub u16 is Amount {
+  fn widened(self) -> i128 { self }
+}
+
+pub u32 is Amount {
+  fn widened(self) -> i128 { self }
+}
+
+pub u64 is Amount {
+  fn widened(self) -> i128 { self }
+}
+
+pub i8 is Amount {
+  fn widened(self) -> i128 { self }
+}
+
+pub i16 is Amount {
+  fn widened(self) -> i128 { self }
+}
+
+pub i32 is Amount {
+  fn widened(self) -> i128 { self }
+}
+
+pub Int is Amount {
+  fn widened(self) -> i128 { self }
+}
+
+pub i128 is Amount {
+  fn widened(self) -> i128 { self }
+}
+
+pub F32 is Amount {
+  fn widened(self) -> F64 { self }
+}
+
+pub F64 is Amount {
+  fn widened(self) -> F64 { self }
+}
+
+type Divisor = Int where it > 0
+
+// Rates and totals are only ever compared, and are only taken of positive gains.
+trait Arithmetic: Ordered + Plain {
+  type Rate: Ordered + Plain
+  type Total: Ordered + Plain
+  is_positive(self) -> Bool uses nothing
+  per(self, cost: Divisor) -> Self.Rate uses nothing
+  total(gains: [Self]) -> Self.Total uses nothing
+}
+
+// Whole numbers are worked out by hand, in digits of this base. Every Int is less than it.
+const base: i128 = 0x8000_0000_0000_0000
+
+pub i128 is Arithmetic {
+  fn is_positive(self) -> Bool { self > 0 }
+
+  // The quotient, and two digits after the point. That's enough to compare exactly, since fractions
+  // that differ do so by at least one over the product of their costs.
+  fn per(self, cost: Divisor) -> (i128, Int, Int) {
+    first = self % cost * base
+    second = first % cost * base
+    (self / cost, Int(first / cost), Int(second / cost))
+  }
+
+  // The number of times that the base goes into the sum, and what's left over.
+  fn total(gains: [i128]) -> (i128, i128) {
+    high = gains.sum(gain => gain / base)
+    low = gains.sum(gain => gain % base)
+    (high + low / base, low % base)
+  }
+}
+
+pub F64 is Arithmetic {
+  fn is_positive(self) -> Bool { self > 0.0 }
+  fn per(self, cost: Divisor) -> F64 { self / F64(cost) }
+
+  // The sum, and then a scaled one that tells apart the sums that overflow.
+  fn total(gains: [F64]) -> (F64, F64) {
+    sum = gains.sum()
+    (sum, if sum.is_finite() { 0.0 } else { gains.sum(gain => gain / F64(base)) })
+  }
+}
+
+// Where a candidate stands in the run by value. Free ones come first, in order of their gains.
+fn value_rank<Wide: Arithmetic>(gain: Wide, cost: Int) -> (Bool, Wide.Rate) {
+  if cost > 0 { (false, gain.per(cost)) } else { (true, gain.per(1)) }
+}
+
+fn total_of<Wide: Arithmetic>(gains: [Wide]) -> Wide.Total { Wide.total(gains) }
