@@ -1,5 +1,8 @@
 # Notes
 
+## Open questions
+- **Are the picks in case 3 of the budget ticket a slip?** For the words abcd, abc, de, ef and a, with a budget of 7, it says that both runs gain 6 and spend 6, and that the picks are 1:3, 2:2 and 3:1. But those cost 7. All five words start at one letter per unit of cost, so the tie goes to abcd, which also gains most, and both runs pick 0:4 and 3:2. That does gain 6 and spend 6, and it's what the package returns. The listed picks would break rules 15 and 16.
+
 ## Rules that must always hold
 With a limit on the number of picks:
 

@@ -1,0 +1,103 @@
+// Picks within a budget, by making two greedy runs and keeping the better.
+
+part of lazygreedy
+
+// The picks in the order that they were made, the state with all of them added, and their cost.
+pub data BudgetSelection<State, Gain> { picks: List<Pick<Gain>>, state: State, spent: Int }
+
+pub data NegativeBudget {}
+pub data NegativeCost { index: Size }
+
+NegativeBudget is Shown {
+  fn text(self) -> Text { "the budget is negative" }
+}
+
+NegativeCost is Shown {
+  fn text(self) -> Text { "the cost of candidate {@index} is negative" }
+}
+
+// Picks candidates whose costs add up to no more than `budget`. It makes one run that takes the
+// most gain per unit of cost, and one that takes the highest gain. It returns the one that gained
+// more, then the one that spent less, and then the first.
+//
+// `cost` is asked once of each candidate, and may return any type of integer. `gain` and `add` are
+// as for `select`. A candidate is dropped from a run once it's measured at zero or less, or at a
+// gain that `cutoff` is true of, and picking goes on with the others.
+pub fn select_within<Item, State: Owned + Copy, Gain: Amount, E>(
+  candidates: [Item],
+  budget: Int,
+  cost: fn(Item) -> i128 fails E,
+  take start: State,
+  gain: fn(State, Item) -> Gain fails E,
+  add: fn(edit State, Item) fails E,
+  cutoff: pure fn(Gain) -> Bool uses nothing = no_cutoff,
+) -> BudgetSelection<State, Gain> fails NegativeBudget | NegativeCost | NotANumber | E {
+  if budget < 0 { fail NegativeBudget {} }
+  costs = ask_costs(candidates, cost)
+  openings = measure_affordable(candidates, costs, budget, cutoff, item => gain(start, item))
+  by_value = run(candidates, budget, start, openings, rank_by_value<Gain>, gain, add, cutoff)
+  by_gain = run(candidates, budget, start, openings, rank_by_gain<Gain>, gain, add, cutoff)
+  if is_better(by_gain, by_value) { by_gain } else { by_value }
+}
+
+fn ask_costs<Item, E>(candidates: [Item], cost: fn(Item) -> i128 fails E) -> List<i128>
+    fails NegativeCost | E {
+  var costs = List<i128>()
+  for index, item in candidates {
+    asked = cost(item)
+    if asked < 0 { fail NegativeCost { index } }
+    costs.push(asked)
+  }
+
+  costs
+}
+
+type RateOf<Wide: Arithmetic> = Wide.Rate
+
+fn rank_by_value<Gain: Amount>(gain: Gain, cost: Int) -> (Bool, RateOf<Gain.Wide>) {
+  value_rank(gain.widened(), cost)
+}
+
+fn rank_by_gain<Gain: Amount>(gain: Gain, _cost: Int) -> Gain { gain }
+
+// Keeps taking the candidate of the highest rank, of those that fit in what's left of the budget.
+fn run<Item, State: Owned, Gain: Amount, Rank: Ordered + Plain, E>(
+  candidates: [Item],
+  budget: Int,
+  take start: State,
+  openings: [Opening<Gain>],
+  rank: pure fn(Gain, Int) -> Rank uses nothing,
+  gain: fn(State, Item) -> Gain fails E,
+  add: fn(edit State, Item) fails E,
+  cutoff: pure fn(Gain) -> Bool uses nothing,
+) -> BudgetSelection<State, Gain> fails NotANumber | E {
+  var selection = BudgetSelection<State, Gain> { picks: [], state: start, spent: 0 }
+  var offers = first_offers(openings, rank)
+  for round in 0..openings.size {
+    room = budget - selection.spent
+    best = pop_best_offer(
+      edit offers,
+      round,
+      room,
+      rank,
+      cutoff,
+      candidates,
+      item => gain(selection.state, item),
+    )
+    offer = best else break
+    add(edit selection.state, candidates[offer.bound.index])
+    selection.picks.push(Pick { index: offer.bound.index, gain: offer.gain })
+    selection.spent += offer.cost
+  }
+
+  selection
+}
+
+fn is_better<State, Gain: Amount>(
+  a: BudgetSelection<State, Gain>,
+  b: BudgetSelection<State, Gain>,
+) -> Bool {
+  a_total = total_of(a.picks.map(pick => pick.gain.widened()))
+  b_total = total_of(b.picks.map(pick => pick.gain.widened()))
+  (a_total, -a.spent) > (b_total, -b.spent)
+}
