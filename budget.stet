@@ -32,12 +32,32 @@ pub fn select_within<Item, State: Owned + Copy, Gain: Amount, E>(
   add: fn(edit State, Item) fails E,
   cutoff: pure fn(Gain) -> Bool uses nothing = no_cutoff,
 ) -> BudgetSelection<State, Gain> fails NegativeBudget | NegativeCost | NotANumber | E {
+  select_within_until(candidates, budget, cost, start, gain, add, _ => false, cutoff)
+}
+
+// Works like `select_within`, but each run also stops once its state is good enough. A run that
+// gets there beats one that doesn't. If both do, it returns the one that spent less, then the one
+// that gained more, and then the first. If `start` is enough, nothing is measured.
+pub fn select_within_until<Item, State: Owned + Copy, Gain: Amount, E>(
+  candidates: [Item],
+  budget: Int,
+  cost: fn(Item) -> i128 fails E,
+  take start: State,
+  gain: fn(State, Item) -> Gain fails E,
+  add: fn(edit State, Item) fails E,
+  is_enough: fn(State) -> Bool fails E,
+  cutoff: pure fn(Gain) -> Bool uses nothing = no_cutoff,
+) -> BudgetSelection<State, Gain> fails NegativeBudget | NegativeCost | NotANumber | E {
   if budget < 0 { fail NegativeBudget {} }
   costs = ask_costs(candidates, cost)
+  if is_enough(start) { return BudgetSelection { picks: [], state: start, spent: 0 } }
+
   openings = measure_affordable(candidates, costs, budget, cutoff, item => gain(start, item))
-  by_value = run(candidates, budget, start, openings, rank_by_value<Gain>, gain, add, cutoff)
-  by_gain = run(candidates, budget, start, openings, rank_by_gain<Gain>, gain, add, cutoff)
-  if is_better(by_gain, by_value) { by_gain } else { by_value }
+  by_value =
+    run(candidates, budget, start, openings, rank_by_value<Gain>, gain, add, is_enough, cutoff)
+  by_gain =
+    run(candidates, budget, start, openings, rank_by_gain<Gain>, gain, add, is_enough, cutoff)
+  if is_better(by_gain, by_value) { by_gain.selection } else { by_value.selection }
 }
 
 fn ask_costs<Item, E>(candidates: [Item], cost: fn(Item) -> i128 fails E) -> List<i128>
@@ -60,7 +80,10 @@ fn rank_by_value<Gain: Amount>(gain: Gain, cost: Int) -> (Bool, RateOf<Gain.Wide
 
 fn rank_by_gain<Gain: Amount>(gain: Gain, _cost: Int) -> Gain { gain }
 
+data Run<State, Gain> { selection: BudgetSelection<State, Gain>, is_enough: Bool }
+
 // Keeps taking the candidate of the highest rank, of those that fit in what's left of the budget.
+// The starting state is known not to be enough.
 fn run<Item, State: Owned, Gain: Amount, Rank: Ordered + Plain, E>(
   candidates: [Item],
   budget: Int,
@@ -69,8 +92,9 @@ fn run<Item, State: Owned, Gain: Amount, Rank: Ordered + Plain, E>(
   rank: pure fn(Gain, Int) -> Rank uses nothing,
   gain: fn(State, Item) -> Gain fails E,
   add: fn(edit State, Item) fails E,
+  is_enough: fn(State) -> Bool fails E,
   cutoff: pure fn(Gain) -> Bool uses nothing,
-) -> BudgetSelection<State, Gain> fails NotANumber | E {
+) -> Run<State, Gain> fails NotANumber | E {
   var selection = BudgetSelection<State, Gain> { picks: [], state: start, spent: 0 }
   var offers = first_offers(openings, rank)
   for round in 0..openings.size {
@@ -88,16 +112,21 @@ fn run<Item, State: Owned, Gain: Amount, Rank: Ordered + Plain, E>(
     add(edit selection.state, candidates[offer.bound.index])
     selection.picks.push(Pick { index: offer.bound.index, gain: offer.gain })
     selection.spent += offer.cost
+    if is_enough(selection.state) { return Run { selection, is_enough: true } }
   }
 
-  selection
+  Run { selection, is_enough: false }
 }
 
-fn is_better<State, Gain: Amount>(
-  a: BudgetSelection<State, Gain>,
-  b: BudgetSelection<State, Gain>,
-) -> Bool {
-  a_total = total_of(a.picks.map(pick => pick.gain.widened()))
-  b_total = total_of(b.picks.map(pick => pick.gain.widened()))
-  (a_total, -a.spent) > (b_total, -b.spent)
+fn is_better<State, Gain: Amount>(a: Run<State, Gain>, b: Run<State, Gain>) -> Bool {
+  if a.is_enough != b.is_enough { return a.is_enough }
+
+  (a_spent, b_spent) = (a.selection.spent, b.selection.spent)
+  a_total = total_of(a.selection.picks.map(pick => pick.gain.widened()))
+  b_total = total_of(b.selection.picks.map(pick => pick.gain.widened()))
+  if a.is_enough {
+    (-a_spent, a_total) > (-b_spent, b_total)
+  } else {
+    (a_total, -a_spent) > (b_total, -b_spent)
+  }
 }

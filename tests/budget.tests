@@ -2,6 +2,7 @@
 // and a cost, and the state is the sum of the gains.
 import lazygreedy {
   Amount, BudgetSelection, NegativeBudget, NegativeCost, NotANumber, select_within,
+  select_within_until,
 }
 
 // Lists the picks as index:gain, and then what was spent.
@@ -174,4 +175,46 @@ test "a negative budget or cost is refused before anything is measured" {
 
   expect "{NegativeBudget {}}" == "the budget is negative"
   expect "{NegativeCost { index: 7 }}" == "the cost of candidate 7 is negative"
+}
+
+fn pick_until(items: [(Int, Int)], budget: Int, target: Int) -> Text {
+  summary(select_within_until(items, budget, cost_of, 0, gain_of, add, total => total >= target))
+}
+
+test "a run whose state is enough beats one whose isn't" {
+  expect pick_until([(20, 10), (6, 2), (5, 2)], 10, 15) == "[0:20] for 10"
+
+  // At 3, that's the run by value, though the other gains 11.
+  items = [(2, 1), (9, 9), (1, 9)]
+  (enough, expected) = each((3, "[0:2 2:1] for 10"), (9, "[1:9] for 9"))
+  selection = select_within_until(
+    items,
+    10,
+    cost_of,
+    0,
+    (total, item) => if total == 2 and item.0 == 9 { 0 } else { item.0 },
+    add,
+    total => total == enough,
+  )
+
+  expect summary(selection) == expected
+}
+
+test "if both are enough, it's the one that spent less, then gained more, then the run by value" {
+  expect pick_until([(20, 10), (6, 2), (5, 2)], 20, 11) == "[1:6 2:5] for 4"
+  expect pick_until([(3, 1), (9, 5)], 20, 9) == "[1:9] for 5"
+  expect pick_until([(3, 1), (3, 3), (7, 4)], 4, 6) == "[2:7] for 4"
+  expect pick_until([(6, 4), (3, 1), (3, 3)], 4, 6) == "[1:3 2:3] for 4"
+}
+
+test "if neither is enough, it's the one that gained more" {
+  expect pick_until([(20, 10), (6, 2), (5, 2)], 10, 21) == "[0:20] for 10"
+}
+
+test "if the starting state is enough, nothing is measured, but a negative cost is refused" {
+  items = [(20, 10), (6, 2), (5, 2)]
+  selection = select_within_until(items, 20, cost_of, 0, never_measured, add, total => total >= 0)
+  expect summary(selection) == "[] for 0"
+  expect selection.state == 0
+  expect pick_until([(1, -1)], 5, 0) fails NegativeCost { index: 0 }
 }
