@@ -71,9 +71,8 @@ fn pop_best_offer<Item, Gain: Amount, Rank: Ordered + Plain, E>(
   candidates: [Item],
   measure: fn(Item) -> Gain fails E,
 ) -> Offer<Gain, Rank>? fails NotANumber | E {
-  loop {
-    decreases offers.size + offers.items().count(offer => offer.bound.round != round)
-
+  // Each pass drops an offer or makes it exact, so if the passes run out, the leader is exact too.
+  for _ in 0..offers.size {
     leader = try offers.peek()
     (index, cost) = (leader.bound.index, leader.cost)
     if cost > room {
@@ -81,16 +80,16 @@ fn pop_best_offer<Item, Gain: Amount, Rank: Ordered + Plain, E>(
       continue
     }
 
-    if leader.bound.round == round { return offers.pop(is_ahead) }
+    if leader.bound.round == round { break }
 
     gain = measure(candidates[index])
     if is_worth_picking(index, gain, cutoff) {
-      offers.replace_first(
-        Offer { gain, cost, bound: Bound.new(index, rank(gain, cost), round) },
-        is_ahead,
-      )
+      bound = Bound.new(index, rank(gain, cost), round)
+      offers.replace_first(Offer { gain, cost, bound }, is_ahead)
     } else {
       offers.pop(is_ahead)
     }
   }
+
+  offers.pop(is_ahead)
 }
