@@ -28,6 +28,8 @@ fn main() {
 
 demo/main.stet places sensors on a water main, with float gains. Build and run it with `stet build demo/main.stet -o tmp/demo && tmp/demo`.
 
+To limit what the picks cost, and not how many there are, see [Picking within a budget](#picking-within-a-budget).
+
 ## The calls
     select(candidates, limit, start, gain, add, cutoff = no_cutoff)
     select_until(candidates, limit, start, gain, add, is_enough, cutoff = no_cutoff)
@@ -68,6 +70,72 @@ It has to have diminishing returns: a candidate's gain never rises as others are
 
 ## What it costs
 The first pick measures every candidate. Each later one takes at least one measurement, and at worst one for each remaining candidate. Finding that a cutoff has been reached can cost as much as a pick. Apart from your functions, a measurement takes O(log n) time, and a candidate takes a few words of memory. Ranking all of a million candidates with fixed gains takes about a second.
+
+## Picking within a budget
+    select_within(candidates, budget, cost, start, gain, add, cutoff = no_cutoff)
+    select_within_until(candidates, budget, cost, start, gain, add, is_enough, cutoff = no_cutoff)
+
+These take a budget in place of the limit. This program writes a summary under a word limit:
+
+```stet
+import local/lazygreedy
+
+fn word_count(sentence: Str) -> Int { sentence.words().count() }
+
+fn new_words(covered: Set<Text>, sentence: Str) -> Int {
+  Set<Text>.of(sentence.words().map(word => "{word}")).count(word => not covered.has(word))
+}
+
+fn cover(edit covered: Set<Text>, sentence: Str) {
+  for word in sentence.words() { covered.add(word) }
+}
+
+fn main() {
+  sentences: List<Str> = ["the river rose", "the river rose all night", "the bridge is shut"]
+  for word_limit in [4, 9] {
+    summary =
+      lazygreedy.select_within(sentences, word_limit, word_count, Set<Text>(), new_words, cover)
+    Console.print("in {summary.spent} words:")
+    for pick in summary.picks { Console.print("+{pick.gain} {sentences[pick.index]}") }
+  }
+}
+```
+```text
+in 4 words:
++4 the bridge is shut
+in 9 words:
++5 the river rose all night
++3 the bridge is shut
+```
+
+**Raising the budget, unlike raising the limit, may change the earlier picks,** as it changes the first sentence here.
+
+| Parameter | What it is |
+|-|-|
+| `budget` | The most to spend, as an Int that's 0 or more. It may be spent exactly. |
+| `cost(candidate)` | Its fixed cost, 0 or more, as any type of integer. It's asked once of each candidate, before anything else. |
+| `start` | As above, but it has to be of a type that can be copied. |
+| `gain(state, candidate)` | As above, but an integer or a float. For a distinct type of your own, write a line such as `Cents is lazygreedy.Amount { fn widened(self) -> i128 { Int(self) } }`. |
+| `cutoff(gain)` | Whether a gain is too little. It tests the gain, and never the gain per cost. It's written as above, but only drops the candidate that it's true of, and picking goes on with the others. |
+| `is_enough(state)` | Stops a run once this is true. It's asked once of `start`, and then after each pick. |
+
+Both return a `BudgetSelection`, which has `picks` and `state` as a `Selection` does, and the amount `spent`. They fail as the other calls do, in either run, and with `NegativeBudget` or `NegativeCost { index }` before anything is measured.
+
+**There are two runs** from `start`, so `add` is also called for picks that you don't get. Each run picks from the candidates that fit in what's left of the budget, until there are none. It drops a candidate that's measured at a gain of zero or less, even a free one. A tie goes to the earlier candidate.
+- The run *by value* takes the most gain per unit of cost. Free candidates come first, highest gain first.
+- The run *by gain* takes the highest gain.
+
+| Whose state is enough | The run that you get |
+|-|-|
+| just one's | that one |
+| both | the one that spent less, then the one with the greater total gain, then the run by value |
+| neither | the one with the greater total gain, then the one that spent less, then the run by value |
+
+Whole numbers are compared and added up exactly, however large. Floats are divided and added as F64s, so the rounded quotient counts, and a total is rounded as the picks are added in order.
+
+With diminishing returns, and any cutoff a plain threshold, you get exactly what the two runs would give if they measured everything for each pick. If the score is also non-negative and never falls, and there's no cutoff or target, that's at least 40 percent of the best possible within the budget (Tang and others, 2021).
+
+A candidate is never measured when it doesn't fit, and the runs share their measurements of `start`. After that, each is as lazy as `select`. A million candidates with fixed gains take about two seconds and 150 MB.
 
 ## What's proved
 These are proved of both calls, with Int and F64 gains, and any functions of yours that have no side effects. The proofs take the candidates and the state to be Ints, though the code never looks inside either.

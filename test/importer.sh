@@ -1,5 +1,5 @@
 #!/bin/sh
-# Adds the package to a new project, as a user would, and runs the README's example there.
+# Adds the package to a new project, as a user would, and runs the README's examples there.
 set -eu
 
 package=$PWD
@@ -7,9 +7,10 @@ project=$(mktemp -d)
 trap 'rm -rf "$project"' EXIT
 cd "$project"
 
-# Prints the README's code block in the given language.
+# Prints the README's code block that has the given language and number.
 readme_block() {
-  awk -v start="\`\`\`$1" '$0 == "```" { inside = 0 } inside; $0 == start { inside = 1 }' \
+  awk -v start="\`\`\`$1" -v number="$2" \
+    '$0 == "```" { inside = 0 } inside; $0 == start { inside = ++seen == number }' \
     "$package/README.md"
 }
 
@@ -20,7 +21,9 @@ if grep terminate add.log; then
   exit 1
 fi
 
-readme_block stet > src/main.stet
-readme_block text > expected.txt
-stet run src/main.stet > printed.txt
-diff expected.txt printed.txt
+for example in 1 2; do
+  readme_block stet $example > src/main.stet
+  readme_block text $example > expected.txt
+  stet run src/main.stet > printed.txt
+  diff expected.txt printed.txt
+done
