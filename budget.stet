@@ -53,10 +53,30 @@ pub fn select_within_until<Item, State: Owned + Copy, Gain: Amount, E>(
   if is_enough(start) { return BudgetSelection { picks: [], state: start, spent: 0 } }
 
   openings = measure_affordable(candidates, costs, budget, cutoff, item => gain(start, item))
-  by_value =
-    run(candidates, budget, start, openings, rank_by_value<Gain>, gain, add, is_enough, cutoff)
-  by_gain =
-    run(candidates, budget, start, openings, rank_by_gain<Gain>, gain, add, is_enough, cutoff)
+  by_value = run(
+    candidates,
+    costs,
+    budget,
+    start,
+    openings,
+    rank_by_value<Gain>,
+    gain,
+    add,
+    is_enough,
+    cutoff,
+  )
+  by_gain = run(
+    candidates,
+    costs,
+    budget,
+    start,
+    openings,
+    rank_by_gain<Gain>,
+    gain,
+    add,
+    is_enough,
+    cutoff,
+  )
   if is_better(by_gain, by_value) { by_gain.selection } else { by_value.selection }
 }
 
@@ -86,9 +106,10 @@ data Run<State, Gain> { selection: BudgetSelection<State, Gain>, is_enough: Bool
 // The starting state is known not to be enough.
 fn run<Item, State: Owned, Gain: Amount, Rank: Ordered + Plain, E>(
   candidates: [Item],
+  costs: [i128],
   budget: Int,
   take start: State,
-  openings: [Opening<Gain>],
+  openings: [Pick<Gain>],
   rank: pure fn(Gain, Int) -> Rank uses nothing,
   gain: fn(State, Item) -> Gain fails E,
   add: fn(edit State, Item) fails E,
@@ -96,7 +117,7 @@ fn run<Item, State: Owned, Gain: Amount, Rank: Ordered + Plain, E>(
   cutoff: pure fn(Gain) -> Bool uses nothing,
 ) -> Run<State, Gain> fails NotANumber | E {
   var selection = BudgetSelection<State, Gain> { picks: [], state: start, spent: 0 }
-  var offers = first_offers(openings, rank)
+  var offers = first_offers(openings, costs, rank)
   for round in 0..openings.size {
     room = budget - selection.spent
     best = pop_best_offer(
@@ -106,12 +127,13 @@ fn run<Item, State: Owned, Gain: Amount, Rank: Ordered + Plain, E>(
       rank,
       cutoff,
       candidates,
+      costs,
       item => gain(selection.state, item),
     )
-    offer = best else break
-    add(edit selection.state, candidates[offer.bound.index])
-    selection.picks.push(Pick { index: offer.bound.index, gain: offer.gain })
-    selection.spent += offer.cost
+    pick = best else break
+    add(edit selection.state, candidates[pick.index])
+    selection.picks.push(pick)
+    selection.spent += Int(costs[pick.index])
     if is_enough(selection.state) { return Run { selection, is_enough: true } }
   }
 

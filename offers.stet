@@ -3,9 +3,8 @@
 part of lazygreedy
 
 // A candidate's latest gain, and the rank that this gives it in the run. A rank never falls as the
-// gain rises, so like a `Bound`, it's exact in the round that measured it and a bound in later
-// ones.
-type Offer<Gain: Amount, Rank: Ordered + Plain> { gain: Gain, cost: Int, bound: Bound<Rank> }
+// gain rises, so it's exact in the round that measured it, and an upper bound in later ones.
+type Offer<Gain: Amount, Rank: Ordered + Plain> { gain: Gain, bound: Bound<Rank> }
 
 fn is_ahead<Gain: Amount, Rank: Ordered + Plain>(
   a: Offer<Gain, Rank>,
@@ -13,9 +12,6 @@ fn is_ahead<Gain: Amount, Rank: Ordered + Plain>(
 ) -> Bool {
   outranks(a.bound, b.bound)
 }
-
-// A candidate as it was measured in the starting state.
-data Opening<Gain> { index: Size, gain: Gain, cost: Int }
 
 // Refuses NaN, and is false of a gain whose candidate is to be dropped.
 fn is_worth_picking<Gain: Amount>(
@@ -27,34 +23,35 @@ fn is_worth_picking<Gain: Amount>(
   gain.widened().is_positive() and not cutoff(gain)
 }
 
-// Measures the candidates that fit in the budget, and lists those that are worth picking.
+// Measures the candidates that fit in the budget, and lists those that are worth picking first.
 fn measure_affordable<Item, Gain: Amount, E>(
   candidates: [Item],
   costs: [i128],
   budget: Int,
   cutoff: pure fn(Gain) -> Bool uses nothing,
   measure: fn(Item) -> Gain fails E,
-) -> List<Opening<Gain>> fails NotANumber | E {
-  var openings = List<Opening<Gain>>()
+) -> List<Pick<Gain>> fails NotANumber | E {
+  require costs.size == candidates.size
+
+  var openings = List<Pick<Gain>>()
   for index, cost in costs {
     if cost > budget { continue }
     gain = measure(candidates[index])
-    if is_worth_picking(index, gain, cutoff) {
-      openings.push(Opening { index, gain, cost: Int(cost) })
-    }
+    if is_worth_picking(index, gain, cutoff) { openings.push(Pick { index, gain }) }
   }
 
   openings
 }
 
 fn first_offers<Gain: Amount, Rank: Ordered + Plain>(
-  openings: [Opening<Gain>],
+  openings: [Pick<Gain>],
+  costs: [i128],
   rank: pure fn(Gain, Int) -> Rank uses nothing,
 ) -> Heap<Offer<Gain, Rank>> fails NotANumber {
   var offers = List<Offer<Gain, Rank>>()
   for opening in openings {
-    Opening { index, gain, cost } = opening
-    offers.push(Offer { gain, cost, bound: Bound.new(index, rank(gain, cost), 0) })
+    Pick { index, gain } = opening
+    offers.push(Offer { gain, bound: Bound.new(index, rank(gain, Int(costs[index])), 0) })
   }
 
   Heap.of(offers, is_ahead)
@@ -69,13 +66,14 @@ fn pop_best_offer<Item, Gain: Amount, Rank: Ordered + Plain, E>(
   rank: pure fn(Gain, Int) -> Rank uses nothing,
   cutoff: pure fn(Gain) -> Bool uses nothing,
   candidates: [Item],
+  costs: [i128],
   measure: fn(Item) -> Gain fails E,
-) -> Offer<Gain, Rank>? fails NotANumber | E {
+) -> Pick<Gain>? fails NotANumber | E {
   // Each pass drops an offer or makes it exact, so if the passes run out, the leader is exact too.
   for _ in 0..offers.size {
     leader = try offers.peek()
-    (index, cost) = (leader.bound.index, leader.cost)
-    if cost > room {
+    index = leader.bound.index
+    if costs[index] > room {
       offers.pop(is_ahead)
       continue
     }
@@ -84,12 +82,13 @@ fn pop_best_offer<Item, Gain: Amount, Rank: Ordered + Plain, E>(
 
     gain = measure(candidates[index])
     if is_worth_picking(index, gain, cutoff) {
-      bound = Bound.new(index, rank(gain, cost), round)
-      offers.replace_first(Offer { gain, cost, bound }, is_ahead)
+      bound = Bound.new(index, rank(gain, Int(costs[index])), round)
+      offers.replace_first(Offer { gain, bound }, is_ahead)
     } else {
       offers.pop(is_ahead)
     }
   }
 
-  offers.pop(is_ahead)
+  best = try offers.pop(is_ahead)
+  Pick { index: best.bound.index, gain: best.gain }
 }
