@@ -3,7 +3,22 @@
 part of lazygreedy
 
 // The picks in the order that they were made, the state with all of them added, and their cost.
-pub data BudgetSelection<State, Gain> { picks: List<Pick<Gain>>, state: State, spent: Int }
+pub data BudgetSelection<State, Gain> {
+  picks: List<Pick<Gain>>,
+  state: State,
+  spent: Int,
+  // The state before each pick, and then the final one. It's only for claims, and isn't stored.
+  history: ProofOnly<List<Snapshot<State>>>,
+}
+
+fn BudgetSelection.new(take start: State) -> BudgetSelection<State, Gain> {
+  BudgetSelection {
+    picks: [],
+    spent: 0,
+    history: proof_only([Snapshot { state: start }]),
+    state: start,
+  }
+}
 
 pub data NegativeBudget {}
 pub data NegativeCost { index: Size }
@@ -32,6 +47,20 @@ pub fn select_within<Item, State: Owned + Copy, Gain: Amount, E>(
   add: fn(edit State, Item) fails E,
   cutoff: pure fn(Gain) -> Bool uses nothing = no_cutoff,
 ) -> BudgetSelection<State, Gain> fails NegativeBudget | NegativeCost | NotANumber | E {
+  claim if succeeds {
+    0 <= result.spent <= budget and result.spent_their_costs(candidates, cost)
+  }
+
+  claim if succeeds {
+    result.plain().runs_from(old start) and result.plain().has_true_gains(candidates, gain)
+  }
+
+  claim if succeeds {
+    result.plain().has_no_repeats() and are_worthwhile(result.picks, cutoff)
+  }
+
+  claim if succeeds { result.is_built_by(candidates, add) }
+
   select_within_until(candidates, budget, cost, start, gain, add, _ => false, cutoff)
 }
 
@@ -48,9 +77,24 @@ pub fn select_within_until<Item, State: Owned + Copy, Gain: Amount, E>(
   is_enough: fn(State) -> Bool fails E,
   cutoff: pure fn(Gain) -> Bool uses nothing = no_cutoff,
 ) -> BudgetSelection<State, Gain> fails NegativeBudget | NegativeCost | NotANumber | E {
+  claim if succeeds {
+    0 <= result.spent <= budget and result.spent_their_costs(candidates, cost)
+  }
+
+  claim if succeeds {
+    result.plain().runs_from(old start) and result.plain().has_true_gains(candidates, gain)
+  }
+
+  claim if succeeds {
+    result.plain().has_no_repeats() and are_worthwhile(result.picks, cutoff)
+  }
+
+  claim if succeeds { result.plain().picked_only_until(is_enough) }
+  claim if succeeds { result.is_built_by(candidates, add) }
+
   if budget < 0 { fail NegativeBudget {} }
   costs = ask_costs(candidates, cost)
-  if is_enough(start) { return BudgetSelection { picks: [], state: start, spent: 0 } }
+  if is_enough(start) { return BudgetSelection.new(start) }
 
   openings = measure_affordable(candidates, costs, budget, cutoff, item => gain(start, item))
   by_value = run(
@@ -82,6 +126,8 @@ pub fn select_within_until<Item, State: Owned + Copy, Gain: Amount, E>(
 
 fn ask_costs<Item, E>(candidates: [Item], cost: fn(Item) -> i128 fails E) -> List<i128>
     fails NegativeCost | E {
+  claim if succeeds { are_costs(result, candidates, cost) }
+
   var costs = List<i128>()
   for index, item in candidates {
     asked = cost(item)
@@ -104,7 +150,7 @@ data Run<State, Gain> { selection: BudgetSelection<State, Gain>, is_enough: Bool
 
 // Keeps taking the candidate of the highest rank, of those that fit in what's left of the budget.
 // The starting state is known not to be enough.
-fn run<Item, State: Owned, Gain: Amount, Rank: Ordered + Plain, E>(
+fn run<Item, State: Owned + Copy, Gain: Amount, Rank: Ordered + Plain, E>(
   candidates: [Item],
   costs: [i128],
   budget: Int,
@@ -116,9 +162,69 @@ fn run<Item, State: Owned, Gain: Amount, Rank: Ordered + Plain, E>(
   is_enough: fn(State) -> Bool fails E,
   cutoff: pure fn(Gain) -> Bool uses nothing,
 ) -> Run<State, Gain> fails NotANumber | E {
-  var selection = BudgetSelection<State, Gain> { picks: [], state: start, spent: 0 }
+  spec has_costs = budget >= 0 and every cost in costs { cost >= 0 }
+  spec starts_short = verdict(is_enough, old start) == false
+  spec are_true = every opening in openings {
+    opening.index < candidates.size
+      and outcome(gain, old start, candidates[opening.index]) == opening.gain
+  }
+
+  claim if succeeds { result.selection.plain().runs_from(old start) }
+  claim if succeeds and has_costs {
+    0 <= result.selection.spent <= budget
+      and result.selection.spent == total_cost(result.selection.picks, costs)
+  }
+
+  claim if succeeds and are_distinct(openings) { result.selection.plain().has_no_repeats() }
+  claim if succeeds and are_worthwhile(openings, cutoff) {
+    are_worthwhile(result.selection.picks, cutoff)
+  }
+
+  claim if succeeds and are_true { result.selection.plain().has_true_gains(candidates, gain) }
+  claim if succeeds and starts_short {
+    result.selection.plain().picked_only_until(is_enough)
+      and verdict(is_enough, result.selection.state) == result.is_enough
+  }
+
+  claim if succeeds { result.selection.is_built_by(candidates, add) }
+
+  var selection = BudgetSelection<State, Gain>.new(start)
   var offers = first_offers(openings, costs, rank)
   for round in 0..openings.size {
+    invariant selection.picks.size == round and selection.plain().runs_from(old start)
+    invariant if has_costs {
+      0 <= selection.spent <= budget and selection.spent == total_cost(selection.picks, costs)
+    }
+
+    invariant if starts_short {
+      selection.plain().picked_only_until(is_enough)
+        and verdict(is_enough, selection.state) == false
+    }
+
+    invariant if are_distinct(openings) {
+      selection.plain().has_no_repeats() and every index: Size {
+        offers_for(offers.items(), index) <= Int(selection.plain().is_left(index, round))
+      }
+    }
+
+    invariant if are_worthwhile(openings, cutoff) {
+      are_worthwhile(selection.picks, cutoff) and are_worthwhile_offers(offers.items(), cutoff)
+    }
+
+    invariant every offer in offers.items() { offer.round == 0 or offer.round < round }
+    invariant if are_true { selection.plain().has_true_gains(candidates, gain) }
+    invariant if are_true and round == 0 {
+      every offer in offers.items() {
+        offer.index < candidates.size
+          and outcome(gain, selection.state, candidates[offer.index]) == offer.gain
+      }
+    }
+
+    invariant selection.is_built_by(candidates, add)
+    invariant every offer in offers.items() {
+      any opening in openings { opening.index == offer.index }
+    }
+
     room = budget - selection.spent
     best = pop_best_offer(
       edit offers,
@@ -134,6 +240,7 @@ fn run<Item, State: Owned, Gain: Amount, Rank: Ordered + Plain, E>(
     add(edit selection.state, candidates[pick.index])
     selection.picks.push(pick)
     selection.spent += Int(costs[pick.index])
+    selection.history = proof_only(selection.history + [Snapshot { state: selection.state }])
     if is_enough(selection.state) { return Run { selection, is_enough: true } }
   }
 
