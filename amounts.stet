@@ -72,6 +72,9 @@ pub i128 is Arithmetic {
   // The quotient, and two digits after the point. That's enough to compare exactly, since fractions
   // that differ do so by at least one over the product of their costs.
   fn per(self, cost: Divisor) -> (i128, Int, Int) {
+    claim if self > 0 { is_quotient(result, self, cost) }
+    claim never panics
+
     first = self % cost * base
     second = first % cost * base
     (self / cost, Int(first / cost), Int(second / cost))
@@ -79,10 +82,35 @@ pub i128 is Arithmetic {
 
   // The number of times that the base goes into the sum, and what's left over.
   fn total(gains: [i128]) -> (i128, i128) {
-    high = gains.sum(gain => gain / base)
-    low = gains.sum(gain => gain % base)
+    claim if every gain in gains { gain > 0 } {
+      result.0 * base + result.1 == gains.sum() and 0 <= result.1 < base
+    }
+
+    claim never panics
+
+    var high: i128 = 0, low: i128 = 0
+    for at, gain in gains {
+      invariant high * base + low == gains[..at].sum()
+      invariant -at * 2 * base <= high <= at * 2 * base and -at * base <= low <= at * base
+      invariant if every each in gains { each > 0 } { low >= 0 }
+
+      high += gain / base
+      low += gain % base
+    }
+
     (high + low / base, low % base)
   }
+}
+
+// The digits are those of `gain / cost`, rounded down.
+spec fn is_quotient(digits: (i128, Int, Int), gain: i128, cost: Int) -> Bool {
+  0 <= digits.1 and 0 <= digits.2 and is_floor(scaled(digits), gain * base * base, cost)
+}
+
+spec fn scaled(digits: (i128, Int, Int)) -> Int { (digits.0 * base + digits.1) * base + digits.2 }
+
+spec fn is_floor(quotient: Int, dividend: Int, divisor: Int) -> Bool {
+  quotient * divisor <= dividend < (quotient + 1) * divisor
 }
 
 pub F64 is Arithmetic {

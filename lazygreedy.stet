@@ -2,7 +2,7 @@
 
 pub module
 
-part amounts, bounds, budget, budget_rules, offers, rules, proofs/rounds
+part amounts, bounds, budget, budget_rules, offers, rules, proofs/exactness, proofs/rounds
 
 // `index` is a position in the list of candidates, and `gain` is what that candidate added to the
 // picks before it.
