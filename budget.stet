@@ -60,6 +60,17 @@ pub fn select_within<Item, State: Owned + Copy, Gain: Amount, E>(
   }
 
   claim if succeeds { result.is_built_by(candidates, add) }
+  claim if succeeds
+      and has_sound_ranks<Gain>()
+      and is_threshold(cutoff)
+      and result.plain().gains_never_rose(candidates, gain) {
+    any costs: List<Cost> {
+      are_costs(costs, candidates, cost)
+        and (result.is_greedy_by(rank_by_value<Gain>, candidates, costs, budget, gain, cutoff)
+          or result.is_greedy_by(rank_by_gain<Gain>, candidates, costs, budget, gain, cutoff))
+        and result.left_nothing_to_pick(candidates, costs, budget, gain, cutoff)
+    }
+  }
 
   select_within_until(candidates, budget, cost, start, gain, add, _ => false, cutoff)
 }
@@ -91,6 +102,18 @@ pub fn select_within_until<Item, State: Owned + Copy, Gain: Amount, E>(
 
   claim if succeeds { result.plain().picked_only_until(is_enough) }
   claim if succeeds { result.is_built_by(candidates, add) }
+  claim if succeeds
+      and has_sound_ranks<Gain>()
+      and is_threshold(cutoff)
+      and result.plain().gains_never_rose(candidates, gain) {
+    any costs: List<Cost> {
+      are_costs(costs, candidates, cost)
+        and (result.is_greedy_by(rank_by_value<Gain>, candidates, costs, budget, gain, cutoff)
+          or result.is_greedy_by(rank_by_gain<Gain>, candidates, costs, budget, gain, cutoff))
+        and (is_enough(result.state) returns true
+          or result.left_nothing_to_pick(candidates, costs, budget, gain, cutoff))
+    }
+  }
 
   if budget < 0 { fail NegativeBudget {} }
   costs = ask_costs(candidates, cost)
@@ -124,11 +147,13 @@ pub fn select_within_until<Item, State: Owned + Copy, Gain: Amount, E>(
   if is_better(by_gain, by_value) { by_gain.selection } else { by_value.selection }
 }
 
-fn ask_costs<Item, E>(candidates: [Item], cost: fn(Item) -> i128 fails E) -> List<i128>
+type Cost = i128 where it >= 0
+
+fn ask_costs<Item, E>(candidates: [Item], cost: fn(Item) -> i128 fails E) -> List<Cost>
     fails NegativeCost | E {
   claim if succeeds { are_costs(result, candidates, cost) }
 
-  var costs = List<i128>()
+  var costs = List<Cost>()
   for index, item in candidates {
     asked = cost(item)
     if asked < 0 { fail NegativeCost { index } }
@@ -152,7 +177,7 @@ data Run<State, Gain> { selection: BudgetSelection<State, Gain>, is_enough: Bool
 // The starting state is known not to be enough.
 fn run<Item, State: Owned + Copy, Gain: Amount, Rank: Ordered + Plain, E>(
   candidates: [Item],
-  costs: [i128],
+  costs: [Cost],
   budget: Int,
   take start: State,
   openings: [Pick<Gain>],
@@ -162,15 +187,27 @@ fn run<Item, State: Owned + Copy, Gain: Amount, Rank: Ordered + Plain, E>(
   is_enough: fn(State) -> Bool fails E,
   cutoff: pure fn(Gain) -> Bool uses nothing,
 ) -> Run<State, Gain> fails NotANumber | E {
-  spec has_costs = budget >= 0 and every cost in costs { cost >= 0 }
+  require budget >= 0
+
+  // Each claim assumes just what it needs, so that those that don't call the user's functions hold
+  // even if the functions have side effects.
   spec starts_short = verdict(is_enough, old start) == false
   spec are_true = every opening in openings {
     opening.index < candidates.size
       and outcome(gain, old start, candidates[opening.index]) == opening.gain
   }
 
+  spec is_regular = keeps_order(rank)
+    and is_threshold(cutoff)
+    and are_worthwhile(openings, cutoff)
+    and are_true
+    and every index, item in candidates {
+      (any opening in openings { opening.index == index })
+        or is_out(index, item, budget, old start, costs, gain, cutoff)
+    }
+
   claim if succeeds { result.selection.plain().runs_from(old start) }
-  claim if succeeds and has_costs {
+  claim if succeeds {
     0 <= result.selection.spent <= budget
       and result.selection.spent == total_cost(result.selection.picks, costs)
   }
@@ -187,15 +224,18 @@ fn run<Item, State: Owned + Copy, Gain: Amount, Rank: Ordered + Plain, E>(
   }
 
   claim if succeeds { result.selection.is_built_by(candidates, add) }
+  claim if succeeds and is_regular and result.selection.plain().gains_never_rose(candidates, gain) {
+    result.selection.is_greedy_by(rank, candidates, costs, budget, gain, cutoff)
+      and (result.is_enough
+        or result.selection.left_nothing_to_pick(candidates, costs, budget, gain, cutoff))
+  }
 
   var selection = BudgetSelection<State, Gain>.new(start)
   var offers = first_offers(openings, costs, rank)
   for round in 0..openings.size {
     invariant selection.picks.size == round and selection.plain().runs_from(old start)
-    invariant if has_costs {
-      0 <= selection.spent <= budget and selection.spent == total_cost(selection.picks, costs)
-    }
-
+    invariant 0 <= selection.spent <= budget
+    invariant selection.spent == total_cost(selection.picks, costs)
     invariant if starts_short {
       selection.plain().picked_only_until(is_enough)
         and verdict(is_enough, selection.state) == false
@@ -225,6 +265,18 @@ fn run<Item, State: Owned + Copy, Gain: Amount, Rank: Ordered + Plain, E>(
       any opening in openings { opening.index == offer.index }
     }
 
+    // With diminishing returns, the run is greedy so far, and the offers are still upper bounds.
+    invariant offers.size <= openings.size - round
+    invariant if is_regular {
+      are_ranked(offers.items(), costs, rank) and is_heap(offers.items(), is_ahead)
+    }
+
+    invariant if is_regular and selection.plain().gains_never_rose(candidates, gain) {
+      selection.is_greedy_by(rank, candidates, costs, budget, gain, cutoff)
+        and selection.is_covered_by(offers.items(), none, candidates, costs, budget, gain, cutoff)
+    }
+
+    spec before = selection
     room = budget - selection.spent
     best = pop_best_offer(
       edit offers,
@@ -236,11 +288,28 @@ fn run<Item, State: Owned + Copy, Gain: Amount, Rank: Ordered + Plain, E>(
       costs,
       item => gain(selection.state, item),
     )
+    prove if is_regular and before.plain().gains_never_rose(candidates, gain) {
+      before.is_covered_by(offers.items(), best, candidates, costs, budget, gain, cutoff)
+    }
+
     pick = best else break
     add(edit selection.state, candidates[pick.index])
     selection.picks.push(pick)
+    prove selection.spent + cost_at(costs, pick.index) <= budget  // So the sum can't overflow.
     selection.spent += Int(costs[pick.index])
     selection.history = proof_only(selection.history + [Snapshot { state: selection.state }])
+    proof pick_keeps_the_run_greedy(
+      before,
+      selection,
+      pick,
+      offers.items(),
+      rank,
+      candidates,
+      costs,
+      budget,
+      gain,
+      cutoff,
+    )
     if is_enough(selection.state) { return Run { selection, is_enough: true } }
   }
 

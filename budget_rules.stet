@@ -7,20 +7,19 @@ spec fn BudgetSelection.plain(self) -> Selection<State, Gain> {
   Selection { picks: @picks, state: @state, history: @history }
 }
 
-// The list has each candidate's cost, and none is negative.
+// The list has each candidate's cost.
 spec fn are_costs<Item, E>(
-  costs: [i128],
+  costs: [Cost],
   candidates: [Item],
   cost: fn(Item) -> i128 fails E,
 ) -> Bool {
-  costs.size == candidates.size and every index, item in candidates {
-    cost(item) returns asked and asked == costs[index] and asked >= 0
-  }
+  costs.size == candidates.size
+    and every index, item in candidates { cost(item) returns asked and asked == costs[index] }
 }
 
-spec fn cost_at(costs: [i128], index: Int) -> Int { costs.get(index) else 0 }
+spec fn cost_at(costs: [Cost], index: Int) -> Int { costs.get(index) else 0 }
 
-spec fn total_cost<Gain>(picks: [Pick<Gain>], costs: [i128]) -> Int {
+spec fn total_cost<Gain>(picks: [Pick<Gain>], costs: [Cost]) -> Int {
   picks.sum(pick => cost_at(costs, pick.index))
 }
 
@@ -39,7 +38,7 @@ spec fn asked_cost<Item, E>(candidates: [Item], cost: fn(Item) -> i128 fails E, 
 
 // The gain is above zero, and the cutoff isn't true of it.
 spec fn is_worthwhile<Gain: Amount>(gain: Gain, cutoff: fn(Gain) -> Bool) -> Bool {
-  gain.widened().is_positive() and not is_cut_off(gain, cutoff)
+  gain == gain and gain.widened().is_positive() and not is_cut_off(gain, cutoff)
 }
 
 spec fn are_worthwhile<Gain: Amount>(picks: [Pick<Gain>], cutoff: fn(Gain) -> Bool) -> Bool {
@@ -77,4 +76,111 @@ fn with_added<State: Copy, Item, E>(
   var next = copy state
   add(edit next, item)
   next
+}
+
+// Any gain above one that's worthwhile is worthwhile too.
+spec fn is_threshold<Gain: Amount>(cutoff: fn(Gain) -> Bool) -> Bool {
+  every low: Gain {
+    every high: Gain {
+      if low <= high and is_worthwhile(low, cutoff) { is_worthwhile(high, cutoff) }
+    }
+  }
+}
+
+// Claims ask for a rank through this, as they ask the cutoff through `is_cut_off`.
+fn rank_of<Gain, Rank>(gain: Gain, cost: Int, rank: fn(Gain, Int) -> Rank) -> Rank {
+  rank(gain, cost)
+}
+
+// Only a candidate that fits is ranked, so its cost is an Int.
+spec fn rank_at<Gain, Rank>(
+  index: Int,
+  gain: Gain,
+  costs: [Cost],
+  rank: fn(Gain, Int) -> Rank,
+) -> Rank {
+  rank_of(gain, Int.of(costs.get(index) else 0) else 0, rank)
+}
+
+// At any one cost, a higher gain never has a lower rank.
+spec fn keeps_order<Gain: Amount, Rank: Ordered + Plain>(rank: fn(Gain, Int) -> Rank) -> Bool {
+  every cost: Int {
+    every low: Gain {
+      every high: Gain {
+        if low <= high and low.widened().is_positive() {
+          rank_of(low, cost, rank) <= rank_of(high, cost, rank)
+        }
+      }
+    }
+  }
+}
+
+// proofs/exactness.stet proves this of Int and F64.
+spec fn has_sound_ranks<Gain: Amount>() -> Bool {
+  keeps_order(rank_by_value<Gain>) and keeps_order(rank_by_gain<Gain>)
+}
+
+// The pick ranks above the candidate at `index`, or as high and doesn't come after it.
+spec fn ranks_first<Gain: Amount, Rank: Ordered + Plain>(
+  pick: Pick<Gain>,
+  index: Int,
+  gain: Gain,
+  costs: [Cost],
+  rank: fn(Gain, Int) -> Rank,
+) -> Bool {
+  own = rank_at(pick.index, pick.gain, costs, rank)
+  other = rank_at(index, gain, costs, rank)
+  if pick.index <= index { own >= other } else { own > other }
+}
+
+// Each pick ranks first, of all the worthwhile candidates that were left and fitted at the time.
+spec fn BudgetSelection.is_greedy_by<State, Gain: Amount, Rank: Ordered + Plain, Item, E>(
+  self,
+  rank: fn(Gain, Int) -> Rank,
+  candidates: [Item],
+  costs: [Cost],
+  budget: Int,
+  gain: fn(State, Item) -> Gain fails E,
+  cutoff: fn(Gain) -> Bool,
+) -> Bool {
+  @picks.size < @history.size and every round, pick in @picks {
+    every index, item in candidates {
+      if @plain().is_left(index, round + 1)
+          and total_cost(@picks[..round], costs) + cost_at(costs, index) <= budget
+          and outcome(gain, @history[round].state, item) is some(rival)
+          and is_worthwhile(rival, cutoff) {
+        ranks_first(pick, index, rival, costs, rank)
+      }
+    }
+  }
+}
+
+// No candidate that's left both fits and is worthwhile.
+spec fn BudgetSelection.left_nothing_to_pick<State, Gain: Amount, Item, E>(
+  self,
+  candidates: [Item],
+  costs: [Cost],
+  budget: Int,
+  gain: fn(State, Item) -> Gain fails E,
+  cutoff: fn(Gain) -> Bool,
+) -> Bool {
+  every index, item in candidates {
+    if @plain().is_left(index, @picks.size) {
+      is_out(index, item, budget - @spent, @state, costs, gain, cutoff)
+    }
+  }
+}
+
+// The candidate doesn't fit in `room`, or isn't worthwhile in this state.
+spec fn is_out<State, Gain: Amount, Item, E>(
+  index: Int,
+  item: Item,
+  room: Int,
+  state: State,
+  costs: [Cost],
+  gain: fn(State, Item) -> Gain fails E,
+  cutoff: fn(Gain) -> Bool,
+) -> Bool {
+  cost_at(costs, index) > room
+    or if outcome(gain, state, item) is some(now) { not is_worthwhile(now, cutoff) }
 }

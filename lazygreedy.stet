@@ -2,7 +2,15 @@
 
 pub module
 
-part amounts, bounds, budget, budget_rules, offers, rules, proofs/exactness, proofs/rounds
+part amounts
+part bounds
+part budget
+part budget_rules
+part offers
+part rules
+part proofs/exactness
+part proofs/rounds
+part proofs/runs
 
 // `index` is a position in the list of candidates, and `gain` is what that candidate added to the
 // picks before it.

@@ -26,7 +26,7 @@ fn is_worth_picking<Gain: Amount>(
 // Measures the candidates that fit in the budget, and lists those that are worth picking first.
 fn measure_affordable<Item, Gain: Amount, E>(
   candidates: [Item],
-  costs: [i128],
+  costs: [Cost],
   budget: Int,
   cutoff: pure fn(Gain) -> Bool uses nothing,
   measure: fn(Item) -> Gain fails E,
@@ -44,6 +44,14 @@ fn measure_affordable<Item, Gain: Amount, E>(
     }
   }
 
+  claim if succeeds {
+    every index, cost in costs {
+      cost > budget
+        or (any opening in result { opening.index == index })
+        or is_dropped(index, cutoff, candidates, measure)
+    }
+  }
+
   claim if fails { not measures_numbers(candidates, measure) }
   claim if fails NotANumber { index } { measures_nan(index, candidates, measure) }
 
@@ -56,6 +64,12 @@ fn measure_affordable<Item, Gain: Amount, E>(
 
     invariant every opening in openings { opening.index < index and costs[opening.index] <= budget }
 
+    invariant every done in 0..index {
+      costs[done] > budget
+        or (any opening in openings { opening.index == done })
+        or is_dropped(done, cutoff, candidates, measure)
+    }
+
     if cost > budget { continue }
     gain = measure(candidates[index])
     if is_worth_picking(index, gain, cutoff) { openings.push(Pick { index, gain }) }
@@ -66,7 +80,7 @@ fn measure_affordable<Item, Gain: Amount, E>(
 
 fn first_offers<Gain: Amount, Rank: Ordered + Plain>(
   openings: [Pick<Gain>],
-  costs: [i128],
+  costs: [Cost],
   rank: pure fn(Gain, Int) -> Rank uses nothing,
 ) -> Heap<Offer<Gain, Rank>> {
   claim result.size == openings.size
@@ -80,6 +94,18 @@ fn first_offers<Gain: Amount, Rank: Ordered + Plain>(
     }
   }
 
+  claim every opening in openings {
+    any offer in result.items() {
+      opening.index == offer.index and identical(opening.gain, offer.gain)
+    }
+  }
+
+  claim if keeps_order(rank) and every opening in openings {
+    opening.gain == opening.gain and opening.gain.widened().is_positive()
+  } {
+    are_ranked(result.items(), costs, rank) and is_heap(result.items(), is_ahead)
+  }
+
   var offers = List<Offer<Gain, Rank>>()
   for at, opening in openings {
     invariant offers.size == at
@@ -91,6 +117,12 @@ fn first_offers<Gain: Amount, Rank: Ordered + Plain>(
       offer.round == 0
         and offer.index == openings[i].index
         and identical(offer.gain, openings[i].gain)
+    }
+
+    invariant if keeps_order(rank) and every opening in openings {
+      opening.gain == opening.gain and opening.gain.widened().is_positive()
+    } {
+      are_ranked(offers, costs, rank)
     }
 
     Pick { index, gain } = opening
@@ -109,11 +141,14 @@ fn pop_best_offer<Item, Gain: Amount, Rank: Ordered + Plain, E>(
   rank: pure fn(Gain, Int) -> Rank uses nothing,
   cutoff: pure fn(Gain) -> Bool uses nothing,
   candidates: [Item],
-  costs: [i128],
+  costs: [Cost],
   measure: fn(Item) -> Gain fails E,
 ) -> Pick<Gain>? fails NotANumber | E {
   spec before = old offers.items()
+  spec is_in_order =
+    keeps_order(rank) and are_ranked(before, costs, rank) and is_heap(before, is_ahead)
 
+  // The pick and the offers that are left come from those before, and the pick fits and is exact.
   claim if succeeds { offers.size <= before.size - Int(result is not none) }
   claim if succeeds {
     every index: Size {
@@ -126,9 +161,9 @@ fn pop_best_offer<Item, Gain: Amount, Rank: Ordered + Plain, E>(
   }
 
   claim if succeeds and result is some(pick) {
-    ((any offer in before {
+    (any offer in before {
       offer.index == pick.index and offer.round == round and identical(offer.gain, pick.gain)
-    }) or is_fresh(pick.index, pick.gain, candidates, measure))
+    }) or is_fresh(pick.index, pick.gain, candidates, measure)
   }
 
   claim if succeeds and result is some(pick) { cost_at(costs, pick.index) <= room }
@@ -153,6 +188,23 @@ fn pop_best_offer<Item, Gain: Amount, Rank: Ordered + Plain, E>(
 
   claim if fails { not measures_numbers(candidates, measure) }
   claim if fails NotANumber { index } { measures_nan(index, candidates, measure) }
+
+  // No offer is lost that could still be picked, and the pick ranks first.
+  claim if succeeds and result is none { offers.size == 0 }
+  claim if succeeds {
+    every offer in before {
+      result?.index == offer.index
+        or is_accounted_for(offer, offers.items(), room, cutoff, candidates, costs, measure)
+    }
+  }
+
+  claim if succeeds and is_in_order {
+    are_ranked(offers.items(), costs, rank) and is_heap(offers.items(), is_ahead)
+  }
+
+  claim if succeeds and is_in_order and result is some(pick) {
+    every offer in offers.items() { ranks_first(pick, offer.index, offer.gain, costs, rank) }
+  }
 
   // Each pass drops an offer or makes it exact, so if the passes run out, the leader is exact too.
   for passes in 0..offers.size {
@@ -181,6 +233,14 @@ fn pop_best_offer<Item, Gain: Amount, Rank: Ordered + Plain, E>(
         .count(offer => offer.round != round or cost_at(costs, offer.index) > room)
       <= before.size - passes
 
+    invariant if is_in_order {
+      are_ranked(offers.items(), costs, rank) and is_heap(offers.items(), is_ahead)
+    }
+
+    invariant every offer in before {
+      is_accounted_for(offer, offers.items(), room, cutoff, candidates, costs, measure)
+    }
+
     leader = try offers.peek()
     index = leader.index
     if costs[index] > room {
@@ -193,6 +253,11 @@ fn pop_best_offer<Item, Gain: Amount, Rank: Ordered + Plain, E>(
     gain = measure(candidates[index])
     if is_worth_picking(index, gain, cutoff) {
       offer = Offer { index, gain, rank: rank(gain, Int(costs[index])), round }
+      prove if is_in_order { offer.rank == rank_at(index, gain, costs, rank) }
+      prove if is_in_order {
+        are_ranked(offers.items().with_item_at(0, offer), costs, rank)
+      }
+
       offers.replace_first(offer, is_ahead)
     } else {
       offers.pop(is_ahead)
@@ -239,4 +304,41 @@ spec fn is_offer_from<Item, Gain: Amount, Rank: Ordered + Plain, E>(
     or (offer.round == round
       and (any other in before { other.index == offer.index })
       and is_fresh(offer.index, offer.gain, candidates, measure))
+}
+
+spec fn are_ranked<Gain: Amount, Rank: Ordered + Plain>(
+  offers: [Offer<Gain, Rank>],
+  costs: [Cost],
+  rank: fn(Gain, Int) -> Rank,
+) -> Bool {
+  every offer in offers { offer.rank == rank_at(offer.index, offer.gain, costs, rank) }
+}
+
+spec fn is_dropped<Item, Gain: Amount, E>(
+  index: Int,
+  cutoff: fn(Gain) -> Bool,
+  candidates: [Item],
+  measure: fn(Item) -> Gain fails E,
+) -> Bool {
+  0 <= index < candidates.size
+    and measure(candidates[index]) returns now
+    and not is_worthwhile(now, cutoff)
+}
+
+// The offer doesn't fit, is still there `after`, or was measured again and replaced or dropped.
+spec fn is_accounted_for<Item, Gain: Amount, Rank: Ordered + Plain, E>(
+  offer: Offer<Gain, Rank>,
+  after: [Offer<Gain, Rank>],
+  room: Int,
+  cutoff: fn(Gain) -> Bool,
+  candidates: [Item],
+  costs: [Cost],
+  measure: fn(Item) -> Gain fails E,
+) -> Bool {
+  cost_at(costs, offer.index) > room
+    or (any other in after { identical(other, offer) })
+    or (any other in after {
+      other.index == offer.index and is_fresh(other.index, other.gain, candidates, measure)
+    })
+    or is_dropped(offer.index, cutoff, candidates, measure)
 }
