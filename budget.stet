@@ -72,6 +72,13 @@ pub fn select_within<Item, State: Owned + Copy, Gain: Amount, E>(
     }
   }
 
+  claim if succeeds { is_priced(candidates, budget, cost) }
+  claim if fails {
+    not (is_priced(candidates, budget, cost) and never_fail(candidates, gain, add, _ => false))
+  }
+
+  claim if fails NotANumber { index } { is_ever_nan(index, candidates, gain) }
+
   select_within_until(candidates, budget, cost, start, gain, add, _ => false, cutoff)
 }
 
@@ -115,6 +122,13 @@ pub fn select_within_until<Item, State: Owned + Copy, Gain: Amount, E>(
     }
   }
 
+  claim if succeeds { is_priced(candidates, budget, cost) }
+  claim if fails {
+    not (is_priced(candidates, budget, cost) and never_fail(candidates, gain, add, is_enough))
+  }
+
+  claim if fails NotANumber { index } { is_ever_nan(index, candidates, gain) }
+
   if budget < 0 { fail NegativeBudget {} }
   costs = ask_costs(candidates, cost)
   if is_enough(start) { return BudgetSelection.new(start) }
@@ -152,6 +166,7 @@ type Cost = i128 where it >= 0
 fn ask_costs<Item, E>(candidates: [Item], cost: fn(Item) -> i128 fails E) -> List<Cost>
     fails NegativeCost | E {
   claim if succeeds { are_costs(result, candidates, cost) }
+  claim if fails { not is_priced(candidates, 0, cost) }
 
   var costs = List<Cost>()
   for index, item in candidates {
@@ -229,6 +244,9 @@ fn run<Item, State: Owned + Copy, Gain: Amount, Rank: Ordered + Plain, E>(
       and (result.is_enough
         or result.selection.left_nothing_to_pick(candidates, costs, budget, gain, cutoff))
   }
+
+  claim if fails { not never_fail(candidates, gain, add, is_enough) }
+  claim if fails NotANumber { index } { is_ever_nan(index, candidates, gain) }
 
   var selection = BudgetSelection<State, Gain>.new(start)
   var offers = first_offers(openings, costs, rank)

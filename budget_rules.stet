@@ -78,6 +78,41 @@ fn with_added<State: Copy, Item, E>(
   next
 }
 
+// Every candidate has a cost, and neither that nor the budget is negative.
+spec fn is_priced<Item, E>(
+  candidates: [Item],
+  budget: Int,
+  cost: fn(Item) -> i128 fails E,
+) -> Bool {
+  budget >= 0 and every item in candidates { cost(item) returns asked and asked >= 0 }
+}
+
+// None of these functions ever fails, and no gain is NaN.
+spec fn never_fail<State: Copy, Gain: Amount, Item, E>(
+  candidates: [Item],
+  gain: fn(State, Item) -> Gain fails E,
+  add: fn(edit State, Item) fails E,
+  is_enough: fn(State) -> Bool fails E,
+) -> Bool {
+  every state: State {
+    is_enough(state) succeeds and every item in candidates {
+      gain(state, item) returns measured
+        and measured == measured
+        and with_added(add, state, item) succeeds
+    }
+  }
+}
+
+spec fn is_ever_nan<State, Gain: Amount, Item, E>(
+  index: Size,
+  candidates: [Item],
+  gain: fn(State, Item) -> Gain fails E,
+) -> Bool {
+  index < candidates.size and any state: State {
+    gain(state, candidates[index]) returns measured and measured != measured
+  }
+}
+
 // Any gain above one that's worthwhile is worthwhile too.
 spec fn is_threshold<Gain: Amount>(cutoff: fn(Gain) -> Bool) -> Bool {
   every low: Gain {

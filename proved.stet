@@ -1,7 +1,7 @@
 // This file is only here for its proofs, and the package's users can't import it.
 import ./lazygreedy {
   Amount, BudgetSelection, NegativeBudget, NegativeCost, NotANumber, Selection, select,
-  select_until, select_within, select_within_until,
+  select_until, select_within_until,
 }
 
 part proofs/limits
@@ -239,25 +239,8 @@ pub proof fn higher_limit_extends_the_list_by_floats<E>(
   higher_limit_extends_the_list(candidates, limit, higher, start, gain, add, is_enough, cutoff)
 }
 
-// The same goes for the calls that take a budget.
-pub fn proved_select_within<Gain: Amount, E>(
-  candidates: [Int],
-  budget: Int,
-  cost: fn(Int) -> i128 fails E,
-  start: Int,
-  gain: fn(Int, Int) -> Gain fails E,
-  add: fn(edit Int, Int) fails E,
-  cutoff: pure fn(Gain) -> Bool uses nothing,
-) -> BudgetSelection<Int, Gain> fails NegativeBudget | NegativeCost | NotANumber | E {
-  claim terminates
-  claim never panics
-  claim if succeeds { is_priced(candidates, budget, cost) }
-  claim if is_priced(candidates, budget, cost) and always_answer(candidates, gain, add) { succeeds }
-  claim if fails NotANumber { index } { can_gain_nan(index, candidates, gain) }
-
-  select_within(candidates, budget, cost, start, gain, add, cutoff)
-}
-
+// The same goes for a budget. `select_within` only calls this, with an `is_enough` that's never
+// true.
 pub fn proved_select_within_until<Gain: Amount, E>(
   candidates: [Int],
   budget: Int,
@@ -270,21 +253,8 @@ pub fn proved_select_within_until<Gain: Amount, E>(
 ) -> BudgetSelection<Int, Gain> fails NegativeBudget | NegativeCost | NotANumber | E {
   claim terminates
   claim never panics
-  claim if succeeds { is_priced(candidates, budget, cost) }
-  claim if is_priced(candidates, budget, cost)
-      and always_answer(candidates, gain, add)
-      and every state: Int { is_enough(state) succeeds } {
-    succeeds
-  }
-
-  claim if fails NotANumber { index } { can_gain_nan(index, candidates, gain) }
 
   select_within_until(candidates, budget, cost, start, gain, add, is_enough, cutoff)
-}
-
-// Every candidate has a cost, and neither that nor the budget is negative.
-spec fn is_priced<E>(candidates: [Int], budget: Int, cost: fn(Int) -> i128 fails E) -> Bool {
-  budget >= 0 and every item in candidates { cost(item) returns asked and asked >= 0 }
 }
 
 pub fn select_within_by_floats<E>(
@@ -297,6 +267,5 @@ pub fn select_within_by_floats<E>(
   is_enough: fn(Int) -> Bool fails E,
   cutoff: pure fn(F64) -> Bool uses nothing,
 ) fails NegativeBudget | NegativeCost | NotANumber | E {
-  _ = proved_select_within(candidates, budget, cost, start, gain, add, cutoff)
   _ = proved_select_within_until(candidates, budget, cost, start, gain, add, is_enough, cutoff)
 }
