@@ -90,7 +90,7 @@ pub i128 is Arithmetic {
 
     var high: i128 = 0, low: i128 = 0
     for at, gain in gains {
-      invariant high * base + low == gains[..at].sum()
+      invariant high * base + low == gains[..at].sum()  // Nothing is carried until the end.
       invariant -at * 2 * base <= high <= at * 2 * base and -at * base <= low <= at * base
       invariant if every each in gains { each > 0 } { low >= 0 }
 

@@ -313,8 +313,9 @@ fn run<Item, State: Owned + Copy, Gain: Amount, Rank: Ordered + Plain, E>(
     pick = best else break
     add(edit selection.state, candidates[pick.index])
     selection.picks.push(pick)
-    prove selection.spent + cost_at(costs, pick.index) <= budget  // So the sum can't overflow.
-    selection.spent += Int(costs[pick.index])
+    cost = Int(costs[pick.index])
+    prove 0 <= selection.spent + cost <= budget  // So the sum can't overflow.
+    selection.spent += cost
     selection.history = proof_only(selection.history + [Snapshot { state: selection.state }])
     proof pick_keeps_the_run_greedy(
       before,

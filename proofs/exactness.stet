@@ -34,9 +34,7 @@ proof fn digits_keep_the_order(a: Int, a_cost: Int, a_rate: Int, b: Int, b_cost:
   spec both = a_cost * b_cost
   prove 0 < both <= base * base
   prove a_rate * both <= a * b_cost * base * base < a_rate * both + both
-  prove b_rate * both <= b * a_cost * base * base < b_rate * both + both
   prove if a_rate > b_rate { a_rate * both >= b_rate * both + both }
-  prove if a_rate <= b_rate { a_rate * both <= b_rate * both }
 }
 
 internal proof fn whole_ranks_are_sound() {
