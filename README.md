@@ -135,10 +135,10 @@ Whole numbers are compared and added up exactly, however large. Floats are divid
 
 With diminishing returns, and any cutoff a plain threshold, you get exactly what the two runs would give if they measured everything for each pick. If the score is also non-negative and never falls, and there's no cutoff or target, that's at least 40 percent of the best possible within the budget (Tang and others, 2021).
 
-A candidate is never measured when it doesn't fit, and the runs share their measurements of `start`. After that, each is as lazy as `select`. A million candidates with fixed gains take about two seconds and 150 MB.
+A candidate is never measured when it doesn't fit, and the runs share their measurements of `start`. After that, each is as lazy as `select`. A million candidates with fixed gains take about two seconds and 130 MB.
 
 ## What's proved
-These are proved of both calls, with Int and F64 gains, and any functions of yours that have no side effects. The proofs take the candidates and the state to be Ints, though the code never looks inside either.
+These are proved of `select` and `select_until`, with Int and F64 gains, and any functions of yours that have no side effects. The proofs take the candidates and the state to be Ints, though the code never looks inside either.
 
 Of every call:
 - It ends, and doesn't panic, as long as your functions do the same and memory lasts.
@@ -157,6 +157,26 @@ For `select_until`, it's also proved that raising the limit only extends the lis
 
 The claims are in lazygreedy.stet and proved.stet, and rules.stet defines the terms of the first.
 
+### Within a budget
+These are proved of `select_within` and `select_within_until`, with F64 gains and with a stand-in for any other type of gain, and any functions of yours that have no side effects. The candidates and the state are again Ints.
+
+Of every call:
+- It succeeds if neither the budget nor a cost is negative, your functions never fail and no gain is ever NaN. It never succeeds with a negative budget or cost. A `NotANumber` names a candidate whose gain is NaN in some state.
+- `select_within_until`, which `select_within` only calls, ends and doesn't panic, as long as your functions do the same and memory lasts. For whole gains, it's proved separately that dividing them and adding them up doesn't panic.
+
+Of a call that succeeds, whatever the score does:
+- The amount spent is the sum of the picks' costs, and is no more than the budget.
+- No candidate is picked twice, and each pick's gain is its gain in the state just before it was added.
+- The returned state is what `add` makes of the starting state and the picks, in order.
+- The cutoff is true of no pick's gain, and no pick is made once `is_enough` is true. With Int or F64 gains, each pick gains more than zero.
+
+With Int or F64 gains, if no pick raises a remaining candidate's gain, and any cutoff is `gain => gain <= n` for an `n` of the gains' type:
+- The picks are those of one of the two runs. Each comes first in that run's order, of all the candidates that were left, fitted, and gained more than zero and the cutoff, and is the earliest of any that tie. They only stop when there's no such candidate, or the state is enough. Choosing between the runs is only tested.
+
+Whole gains per cost, for costs above zero, are in the order of their exact quotients, and totals of whole gains are in the order of their exact sums.
+
+The claims are in budget.stet, proved.stet and proofs/exactness.stet, and budget_rules.stet defines their terms.
+
 ## What's only tested
 Most of these are tested on generated problems, against plain greedy selection, a search of every choice or a log of the calls.
 - Raising the limit only extends the list of `select` too.
@@ -170,5 +190,15 @@ Most of these are tested on generated problems, against plain greedy selection, 
 - A gain that's measured as NaN is refused.
 - It works with other types, such as a state that can't be copied or a gain that's a tuple, and with functions that have side effects.
 
+Within a budget, against two runs that measure everything, a search of every choice or a log of the calls:
+- You get the better of the two runs, by the table above.
+- The run by value puts free candidates first, highest gain first, and ranks floats by their rounded quotients.
+- The picks reach 40 percent of the best possible.
+- Each cost is asked for once, and a negative one is refused before anything is measured.
+- A candidate is only measured while it fits and could still win, and the runs share their measurements of the starting state.
+- A candidate that's measured at zero or less, or cut off, isn't measured or picked again in that run.
+- A failure of any of your functions is passed on, and none is called after it. A NaN is refused in either run.
+- It works with gains of each type of integer and float, and the type of a gain, a cost, the budget or a setting doesn't limit the others.
+
 ## What's checked at run time
-Two indexes into the candidates are in range. `stet add` lists them as unproved guards, though the proof that a call doesn't panic covers them for the types above.
+Indexes into the candidates and their costs are in range, and the arithmetic on costs and whole gains doesn't overflow. `stet add` lists these as unproved guards, though the proofs that a call doesn't panic cover them for the types above.
