@@ -47,7 +47,6 @@ test "a cheap trifle doesn't crowd out something far better" {
   expect pick(items, 99) == "[0:2] for 1"
 }
 
-// The ticket lists other picks for this case, which break its own rules. See NOTES.md.
 test "gains fall as letters are covered, and a tie goes to the earlier candidate" {
   words: List<Str> = ["abcd", "abc", "de", "ef", "a"]
   selection = select_within(
