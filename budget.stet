@@ -66,8 +66,8 @@ pub fn select_within<Item, State: Owned + Copy, Gain: Amount, E>(
       and result.plain().gains_never_rose(candidates, gain) {
     any costs: List<Cost> {
       are_costs(costs, candidates, cost)
-        and (result.is_greedy_by(rank_by_value<Gain>, candidates, costs, budget, gain, cutoff)
-          or result.is_greedy_by(rank_by_gain<Gain>, candidates, costs, budget, gain, cutoff))
+        and (result.is_greedy_from(0, rank_by_value<Gain>, candidates, costs, budget, gain, cutoff)
+          or result.is_greedy_from(0, rank_by_gain<Gain>, candidates, costs, budget, gain, cutoff))
         and result.left_nothing_to_pick(candidates, costs, budget, gain, cutoff)
     }
   }
@@ -115,8 +115,8 @@ pub fn select_within_until<Item, State: Owned + Copy, Gain: Amount, E>(
       and result.plain().gains_never_rose(candidates, gain) {
     any costs: List<Cost> {
       are_costs(costs, candidates, cost)
-        and (result.is_greedy_by(rank_by_value<Gain>, candidates, costs, budget, gain, cutoff)
-          or result.is_greedy_by(rank_by_gain<Gain>, candidates, costs, budget, gain, cutoff))
+        and (result.is_greedy_from(0, rank_by_value<Gain>, candidates, costs, budget, gain, cutoff)
+          or result.is_greedy_from(0, rank_by_gain<Gain>, candidates, costs, budget, gain, cutoff))
         and (is_enough(result.state) returns true
           or result.left_nothing_to_pick(candidates, costs, budget, gain, cutoff))
     }
@@ -131,14 +131,15 @@ pub fn select_within_until<Item, State: Owned + Copy, Gain: Amount, E>(
 
   if budget < 0 { fail NegativeBudget {} }
   costs = ask_costs(candidates, cost)
-  if is_enough(start) { return BudgetSelection.new(start) }
+  head = BudgetSelection<State, Gain>.new(start)
+  if is_enough(head.state) { return head }
 
-  openings = measure_affordable(candidates, costs, budget, cutoff, item => gain(start, item))
+  openings = measure_affordable(candidates, costs, budget, cutoff, item => gain(head.state, item))
   by_value = run(
     candidates,
     costs,
     budget,
-    start,
+    head,
     openings,
     rank_by_value<Gain>,
     gain,
@@ -146,18 +147,8 @@ pub fn select_within_until<Item, State: Owned + Copy, Gain: Amount, E>(
     is_enough,
     cutoff,
   )
-  by_gain = run(
-    candidates,
-    costs,
-    budget,
-    start,
-    openings,
-    rank_by_gain<Gain>,
-    gain,
-    add,
-    is_enough,
-    cutoff,
-  )
+  by_gain =
+    run(candidates, costs, budget, head, openings, rank_by_gain<Gain>, gain, add, is_enough, cutoff)
   if is_better(by_gain, by_value) { by_gain.selection } else { by_value.selection }
 }
 
@@ -189,12 +180,12 @@ fn rank_by_gain<Gain: Amount>(gain: Gain, _cost: Int) -> Gain { gain }
 data Run<State, Gain> { selection: BudgetSelection<State, Gain>, is_enough: Bool }
 
 // Keeps taking the candidate of the highest rank, of those that fit in what's left of the budget.
-// The starting state is known not to be enough.
+// It goes on from the picks in `head`, whose state is known not to be enough.
 fn run<Item, State: Owned + Copy, Gain: Amount, Rank: Ordered + Plain, E>(
   candidates: [Item],
   costs: [Cost],
   budget: Int,
-  take start: State,
+  take head: BudgetSelection<State, Gain>,
   openings: [Pick<Gain>],
   rank: pure fn(Gain, Int) -> Rank uses nothing,
   gain: fn(State, Item) -> Gain fails E,
@@ -202,45 +193,65 @@ fn run<Item, State: Owned + Copy, Gain: Amount, Rank: Ordered + Plain, E>(
   is_enough: fn(State) -> Bool fails E,
   cutoff: pure fn(Gain) -> Bool uses nothing,
 ) -> Run<State, Gain> fails NotANumber | E {
-  require budget >= 0
+  require 0 <= head.spent <= budget
+  proved require head.has_full_history()
+
+  spec start = old head
+  spec first = start.picks.size
 
   // Each claim assumes just what it needs, so that those that don't call the user's functions hold
   // even if the functions have side effects.
-  spec starts_short = verdict(is_enough, old start) == false
+  spec starts_short = verdict(is_enough, start.state) == false
   spec are_true = every opening in openings {
     opening.index < candidates.size
-      and outcome(gain, old start, candidates[opening.index]) == opening.gain
+      and outcome(gain, start.state, candidates[opening.index]) == opening.gain
   }
 
+  spec starts_true = are_true and start.plain().has_true_gains(candidates, gain)
+  spec starts_distinct = are_distinct(openings)
+    and start.plain().has_no_repeats()
+    and every opening in openings { start.plain().is_left(opening.index, first) }
+
+  spec starts_paid = start.spent == total_cost(start.picks, costs)
   spec is_regular = keeps_order(rank)
+    and starts_paid
     and is_threshold(cutoff)
     and are_worthwhile(openings, cutoff)
     and are_true
     and every index, item in candidates {
       (any opening in openings { opening.index == index })
-        or is_out(index, item, budget, old start, costs, gain, cutoff)
+        or not start.plain().is_left(index, first)
+        or is_out(index, item, budget - start.spent, start.state, costs, gain, cutoff)
     }
 
-  claim if succeeds { result.selection.plain().runs_from(old start) }
   claim if succeeds {
-    0 <= result.selection.spent <= budget
-      and result.selection.spent == total_cost(result.selection.picks, costs)
+    result.selection.goes_on_from(start) and result.selection.has_full_history()
   }
 
-  claim if succeeds and are_distinct(openings) { result.selection.plain().has_no_repeats() }
+  claim if succeeds { 0 <= result.selection.spent <= budget }
+  claim if succeeds and starts_paid {
+    result.selection.spent == total_cost(result.selection.picks, costs)
+  }
+
+  claim if succeeds and starts_distinct { result.selection.plain().has_no_repeats() }
   claim if succeeds and are_worthwhile(openings, cutoff) {
-    are_worthwhile(result.selection.picks, cutoff)
+    result.selection.is_worthwhile_from(first, cutoff)
   }
 
-  claim if succeeds and are_true { result.selection.plain().has_true_gains(candidates, gain) }
+  claim if succeeds and starts_true { result.selection.plain().has_true_gains(candidates, gain) }
   claim if succeeds and starts_short {
-    result.selection.plain().picked_only_until(is_enough)
+    result.selection.plain().picked_only_until_from(first, is_enough)
       and verdict(is_enough, result.selection.state) == result.is_enough
   }
 
-  claim if succeeds { result.selection.is_built_by(candidates, add) }
-  claim if succeeds and is_regular and result.selection.plain().gains_never_rose(candidates, gain) {
-    result.selection.is_greedy_by(rank, candidates, costs, budget, gain, cutoff)
+  claim if succeeds and start.is_built_by(candidates, add) {
+    result.selection.is_built_by(candidates, add)
+  }
+
+  claim if succeeds
+      and is_regular
+      and result.selection.plain().gains_never_rose_from(first, candidates, gain) {
+    result.selection.is_greedy_from(first, rank, candidates, costs, budget, gain, cutoff)
       and (result.is_enough
         or result.selection.left_nothing_to_pick(candidates, costs, budget, gain, cutoff))
   }
@@ -248,29 +259,30 @@ fn run<Item, State: Owned + Copy, Gain: Amount, Rank: Ordered + Plain, E>(
   claim if fails { not never_fail(candidates, gain, add, is_enough) }
   claim if fails NotANumber { index } { is_ever_nan(index, candidates, gain) }
 
-  var selection = BudgetSelection<State, Gain>.new(start)
+  var selection = head
   var offers = first_offers(openings, costs, rank)
   for round in 0..openings.size {
-    invariant selection.picks.size == round and selection.plain().runs_from(old start)
+    invariant selection.picks.size == first + round
+    invariant selection.goes_on_from(start) and selection.has_full_history()
     invariant 0 <= selection.spent <= budget
-    invariant selection.spent == total_cost(selection.picks, costs)
+    invariant if starts_paid { selection.spent == total_cost(selection.picks, costs) }
     invariant if starts_short {
-      selection.plain().picked_only_until(is_enough)
+      selection.plain().picked_only_until_from(first, is_enough)
         and verdict(is_enough, selection.state) == false
     }
 
-    invariant if are_distinct(openings) {
+    invariant if starts_distinct {
       selection.plain().has_no_repeats() and every index: Size {
-        offers_for(offers.items(), index) <= Int(selection.plain().is_left(index, round))
+        offers_for(offers.items(), index) <= Int(selection.plain().is_left(index, first + round))
       }
     }
 
     invariant if are_worthwhile(openings, cutoff) {
-      are_worthwhile(selection.picks, cutoff) and are_worthwhile_offers(offers.items(), cutoff)
+      selection.is_worthwhile_from(first, cutoff) and are_worthwhile_offers(offers.items(), cutoff)
     }
 
     invariant every offer in offers.items() { offer.round == 0 or offer.round < round }
-    invariant if are_true { selection.plain().has_true_gains(candidates, gain) }
+    invariant if starts_true { selection.plain().has_true_gains(candidates, gain) }
     invariant if are_true and round == 0 {
       every offer in offers.items() {
         offer.index < candidates.size
@@ -278,7 +290,7 @@ fn run<Item, State: Owned + Copy, Gain: Amount, Rank: Ordered + Plain, E>(
       }
     }
 
-    invariant selection.is_built_by(candidates, add)
+    invariant if start.is_built_by(candidates, add) { selection.is_built_by(candidates, add) }
     invariant every offer in offers.items() {
       any opening in openings { opening.index == offer.index }
     }
@@ -289,8 +301,8 @@ fn run<Item, State: Owned + Copy, Gain: Amount, Rank: Ordered + Plain, E>(
       are_ranked(offers.items(), costs, rank) and is_heap(offers.items(), is_ahead)
     }
 
-    invariant if is_regular and selection.plain().gains_never_rose(candidates, gain) {
-      selection.is_greedy_by(rank, candidates, costs, budget, gain, cutoff)
+    invariant if is_regular and selection.plain().gains_never_rose_from(first, candidates, gain) {
+      selection.is_greedy_from(first, rank, candidates, costs, budget, gain, cutoff)
         and selection.is_covered_by(offers.items(), none, candidates, costs, budget, gain, cutoff)
     }
 
@@ -306,7 +318,7 @@ fn run<Item, State: Owned + Copy, Gain: Amount, Rank: Ordered + Plain, E>(
       costs,
       item => gain(selection.state, item),
     )
-    prove if is_regular and before.plain().gains_never_rose(candidates, gain) {
+    prove if is_regular and before.plain().gains_never_rose_from(first, candidates, gain) {
       before.is_covered_by(offers.items(), best, candidates, costs, budget, gain, cutoff)
     }
 
@@ -328,6 +340,7 @@ fn run<Item, State: Owned + Copy, Gain: Amount, Rank: Ordered + Plain, E>(
       budget,
       gain,
       cutoff,
+      first,
     )
     if is_enough(selection.state) { return Run { selection, is_enough: true } }
   }

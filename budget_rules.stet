@@ -7,6 +7,19 @@ spec fn BudgetSelection.plain(self) -> Selection<State, Gain> {
   Selection { picks: @picks, state: @state, history: @history }
 }
 
+// It has the picks and the history of `earlier`, and perhaps more after them.
+spec fn BudgetSelection.goes_on_from(self, earlier: BudgetSelection<State, Gain>) -> Bool {
+  earlier.picks.size <= @picks.size
+    and earlier.history.size <= @history.size
+    and (every round, pick in earlier.picks { identical(@picks[round], pick) })
+    and every round, snapshot in earlier.history { identical(@history[round], snapshot) }
+}
+
+// The history has a state for each pick, and ends with the final one.
+spec fn BudgetSelection.has_full_history(self) -> Bool {
+  @history.size == @picks.size + 1 and identical(@history[@picks.size].state, @state)
+}
+
 // The list has each candidate's cost.
 spec fn are_costs<Item, E>(
   costs: [Cost],
@@ -43,6 +56,14 @@ spec fn is_worthwhile<Gain: Amount>(gain: Gain, cutoff: fn(Gain) -> Bool) -> Boo
 
 spec fn are_worthwhile<Gain: Amount>(picks: [Pick<Gain>], cutoff: fn(Gain) -> Bool) -> Bool {
   every pick in picks { is_worthwhile(pick.gain, cutoff) }
+}
+
+spec fn BudgetSelection.is_worthwhile_from<State, Gain: Amount>(
+  self,
+  first: Size,
+  cutoff: fn(Gain) -> Bool,
+) -> Bool {
+  every round in first..@picks.size { is_worthwhile(@picks[round].gain, cutoff) }
 }
 
 spec fn are_distinct<Gain>(picks: [Pick<Gain>]) -> Bool {
@@ -168,9 +189,11 @@ spec fn ranks_first<Gain: Amount, Rank: Ordered + Plain>(
   if pick.index <= index { own >= other } else { own > other }
 }
 
-// Each pick ranks first, of all the worthwhile candidates that were left and fitted at the time.
-spec fn BudgetSelection.is_greedy_by<State, Gain: Amount, Rank: Ordered + Plain, Item, E>(
+// From round `first` on, each pick ranks first, of all the worthwhile candidates that were left and
+// fitted at the time.
+spec fn BudgetSelection.is_greedy_from<State, Gain: Amount, Rank: Ordered + Plain, Item, E>(
   self,
+  first: Size,
   rank: fn(Gain, Int) -> Rank,
   candidates: [Item],
   costs: [Cost],
@@ -180,7 +203,8 @@ spec fn BudgetSelection.is_greedy_by<State, Gain: Amount, Rank: Ordered + Plain,
 ) -> Bool {
   @picks.size < @history.size and every round, pick in @picks {
     every index, item in candidates {
-      if @plain().is_left(index, round + 1)
+      if round >= first
+          and @plain().is_left(index, round + 1)
           and total_cost(@picks[..round], costs) + cost_at(costs, index) <= budget
           and outcome(gain, @history[round].state, item) is some(rival)
           and is_worthwhile(rival, cutoff) {

@@ -68,8 +68,17 @@ spec fn Selection.picked_only_until<State, Gain, E>(
   self,
   is_enough: fn(State) -> Bool fails E,
 ) -> Bool {
+  @picked_only_until_from(0, is_enough)
+}
+
+// The same, of the picks from round `first` on.
+spec fn Selection.picked_only_until_from<State, Gain, E>(
+  self,
+  first: Size,
+  is_enough: fn(State) -> Bool fails E,
+) -> Bool {
   @picks.size < @history.size
-    and every round in 0..@picks.size { is_enough(@history[round].state) returns false }
+    and every round in first..@picks.size { is_enough(@history[round].state) returns false }
 }
 
 // Diminishing returns, as far as this selection could tell: no pick raised the gain of a candidate
@@ -79,7 +88,17 @@ internal spec fn Selection.gains_never_rose<State, Gain: Ordered + Plain, Item, 
   candidates: [Item],
   gain: fn(State, Item) -> Gain fails E,
 ) -> Bool {
-  every round in 1..@history.size {
+  @gains_never_rose_from(0, candidates, gain)
+}
+
+// The same, of the picks from round `first` on.
+spec fn Selection.gains_never_rose_from<State, Gain: Ordered + Plain, Item, E>(
+  self,
+  first: Size,
+  candidates: [Item],
+  gain: fn(State, Item) -> Gain fails E,
+) -> Bool {
+  every round in first + 1..@history.size {
     every index, item in candidates {
       if @is_left(index, round) and outcome(gain, @history[round].state, item) is some(later) {
         outcome(gain, @history[round - 1].state, item) is some(earlier) and later <= earlier

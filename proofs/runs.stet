@@ -36,29 +36,31 @@ proof fn pick_keeps_the_run_greedy<State, Gain: Amount, Rank: Ordered + Plain, I
   budget: Int,
   gain: fn(State, Item) -> Gain fails E,
   cutoff: fn(Gain) -> Bool,
+  first: Size,
 ) {
   spec round = before.picks.size
 
+  require first <= round
   require before.history.size == round + 1, identical(before.history[round].state, before.state)
   require identical(after.picks, before.picks + [pick])
   require identical(after.history, before.history + [Snapshot { state: after.state }])
   require after.spent == before.spent + cost_at(costs, pick.index)
 
-  claim if after.plain().gains_never_rose(candidates, gain) {
-    before.plain().gains_never_rose(candidates, gain)
+  claim if after.plain().gains_never_rose_from(first, candidates, gain) {
+    before.plain().gains_never_rose_from(first, candidates, gain)
   }
 
   claim if keeps_order(rank)
       and before.spent == total_cost(before.picks, costs)
       and (every offer in offers { ranks_first(pick, offer.index, offer.gain, costs, rank) })
       and before.is_covered_by(offers, pick, candidates, costs, budget, gain, cutoff)
-      and before.is_greedy_by(rank, candidates, costs, budget, gain, cutoff) {
-    after.is_greedy_by(rank, candidates, costs, budget, gain, cutoff)
+      and before.is_greedy_from(first, rank, candidates, costs, budget, gain, cutoff) {
+    after.is_greedy_from(first, rank, candidates, costs, budget, gain, cutoff)
   }
 
   claim if is_threshold(cutoff)
       and after.spent >= before.spent
-      and after.plain().gains_never_rose(candidates, gain)
+      and after.plain().gains_never_rose_from(first, candidates, gain)
       and before.is_covered_by(offers, pick, candidates, costs, budget, gain, cutoff) {
     after.is_covered_by(offers, none, candidates, costs, budget, gain, cutoff)
   }
