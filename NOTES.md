@@ -1,7 +1,7 @@
 # Notes
 
 ## Open questions
-- **Is it right to refuse required candidates that cost more than the budget, or one that's required twice?** The ticket doesn't say. Picking them as listed would break rule 13 or 14, and leaving one out would break rule 21. So both are refused before anything is measured, with `RequiredOverBudget { index }`, which names the first that doesn't fit, and `RequiredTwice { index }`.
+- **Is it right to refuse required candidates that cost more than the budget, or one that's required twice?** The ticket doesn't say. Picking them as listed would break rule 13 or 14, and leaving one out would break rule 21. So both are refused before anything is measured, with the `BadRequirement` cases `:over_budget(index)`, which names the first that doesn't fit, and `:repeated(index)`.
 
 ## Rules that must always hold
 With a limit on the number of picks:

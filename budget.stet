@@ -11,15 +11,6 @@ pub data BudgetSelection<State, Gain> {
   history: ProofOnly<List<Snapshot<State>>>,
 }
 
-fn BudgetSelection.new(take start: State) -> BudgetSelection<State, Gain> {
-  BudgetSelection {
-    picks: [],
-    spent: 0,
-    history: proof_only([Snapshot { state: start }]),
-    state: start,
-  }
-}
-
 pub data NegativeBudget {}
 pub data NegativeCost { index: Size }
 
@@ -38,6 +29,10 @@ NegativeCost is Shown {
 // `cost` is asked once of each candidate, and may return any type of integer. `gain` and `add` are
 // as for `select`. A candidate is dropped from a run once it's measured at zero or less, or at a
 // gain that `cutoff` is true of, and picking goes on with the others.
+//
+// The candidates whose indexes are in `required` are picked first, in that order, whatever they
+// gain. Both runs go on from there, and are compared by their own picks. Before anything is
+// measured, it fails if an index is no candidate's or is repeated, or if they don't all fit.
 pub fn select_within<Item, State: Owned + Copy, Gain: Amount, E>(
   candidates: [Item],
   budget: Int,
@@ -46,7 +41,9 @@ pub fn select_within<Item, State: Owned + Copy, Gain: Amount, E>(
   gain: fn(State, Item) -> Gain fails E,
   add: fn(edit State, Item) fails E,
   cutoff: pure fn(Gain) -> Bool uses nothing = no_cutoff,
-) -> BudgetSelection<State, Gain> fails NegativeBudget | NegativeCost | NotANumber | E {
+  required: [Int] = [],
+) -> BudgetSelection<State, Gain>
+    fails NegativeBudget | NegativeCost | BadRequirement | NotANumber | E {
   claim if succeeds {
     0 <= result.spent <= budget and result.spent_their_costs(candidates, cost)
   }
@@ -79,12 +76,13 @@ pub fn select_within<Item, State: Owned + Copy, Gain: Amount, E>(
 
   claim if fails NotANumber { index } { is_ever_nan(index, candidates, gain) }
 
-  select_within_until(candidates, budget, cost, start, gain, add, _ => false, cutoff)
+  select_within_until(candidates, budget, cost, start, gain, add, _ => false, cutoff, required)
 }
 
 // Works like `select_within`, but each run also stops once its state is good enough. A run that
 // gets there beats one that doesn't. If both do, it returns the one that spent less, then the one
-// that gained more, and then the first. If `start` is enough, nothing is measured.
+// that gained more, and then the first. The required candidates are picked even if the state is
+// already enough, and if it's enough after them, nothing else is measured.
 pub fn select_within_until<Item, State: Owned + Copy, Gain: Amount, E>(
   candidates: [Item],
   budget: Int,
@@ -94,7 +92,9 @@ pub fn select_within_until<Item, State: Owned + Copy, Gain: Amount, E>(
   add: fn(edit State, Item) fails E,
   is_enough: fn(State) -> Bool fails E,
   cutoff: pure fn(Gain) -> Bool uses nothing = no_cutoff,
-) -> BudgetSelection<State, Gain> fails NegativeBudget | NegativeCost | NotANumber | E {
+  required: [Int] = [],
+) -> BudgetSelection<State, Gain>
+    fails NegativeBudget | NegativeCost | BadRequirement | NotANumber | E {
   claim if succeeds {
     0 <= result.spent <= budget and result.spent_their_costs(candidates, cost)
   }
@@ -131,10 +131,19 @@ pub fn select_within_until<Item, State: Owned + Copy, Gain: Amount, E>(
 
   if budget < 0 { fail NegativeBudget {} }
   costs = ask_costs(candidates, cost)
-  head = BudgetSelection<State, Gain>.new(start)
+  is_required = mark_required(required, candidates.size)
+  spent = charge_required(required, costs, budget)
+  head = pick_required(candidates, required, spent, start, gain, add)
   if is_enough(head.state) { return head }
 
-  openings = measure_affordable(candidates, costs, budget, cutoff, item => gain(head.state, item))
+  openings = measure_affordable(
+    candidates,
+    costs,
+    is_required,
+    budget - spent,
+    cutoff,
+    item => gain(head.state, item),
+  )
   by_value = run(
     candidates,
     costs,
@@ -149,7 +158,7 @@ pub fn select_within_until<Item, State: Owned + Copy, Gain: Amount, E>(
   )
   by_gain =
     run(candidates, costs, budget, head, openings, rank_by_gain<Gain>, gain, add, is_enough, cutoff)
-  if is_better(by_gain, by_value) { by_gain.selection } else { by_value.selection }
+  if is_better(by_gain, by_value, required.size) { by_gain.selection } else { by_value.selection }
 }
 
 type Cost = i128 where it >= 0
@@ -348,12 +357,14 @@ fn run<Item, State: Owned + Copy, Gain: Amount, Rank: Ordered + Plain, E>(
   Run { selection, is_enough: false }
 }
 
-fn is_better<State, Gain: Amount>(a: Run<State, Gain>, b: Run<State, Gain>) -> Bool {
+// Only the picks from round `first` on are the runs' own. The gains before that are left out, since
+// they may be negative, or be floats so large that the others would be rounded away.
+fn is_better<State, Gain: Amount>(a: Run<State, Gain>, b: Run<State, Gain>, first: Size) -> Bool {
   if a.is_enough != b.is_enough { return a.is_enough }
 
   (a_spent, b_spent) = (a.selection.spent, b.selection.spent)
-  a_total = total_of(a.selection.picks.map(pick => pick.gain.widened()))
-  b_total = total_of(b.selection.picks.map(pick => pick.gain.widened()))
+  a_total = total_of(a.selection.picks[first..].map(pick => pick.gain.widened()))
+  b_total = total_of(b.selection.picks[first..].map(pick => pick.gain.widened()))
   if a.is_enough {
     (-a_spent, a_total) > (-b_spent, b_total)
   } else {

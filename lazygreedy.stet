@@ -7,6 +7,7 @@ part bounds
 part budget
 part budget_rules
 part offers
+part required
 part rules
 part proofs/exactness
 part proofs/rounds

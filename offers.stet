@@ -23,15 +23,17 @@ fn is_worth_picking<Gain: Amount>(
   gain.widened().is_positive() and not cutoff(gain)
 }
 
-// Measures the candidates that fit in the budget, and lists those that are worth picking first.
+// Measures the candidates that aren't required and fit in the budget, and lists those that are
+// worth picking next.
 fn measure_affordable<Item, Gain: Amount, E>(
   candidates: [Item],
   costs: [Cost],
+  is_required: [Bool],
   budget: Int,
   cutoff: pure fn(Gain) -> Bool uses nothing,
   measure: fn(Item) -> Gain fails E,
 ) -> List<Pick<Gain>> fails NotANumber | E {
-  require costs.size == candidates.size
+  require costs.size == candidates.size, is_required.size == candidates.size
 
   claim if succeeds { are_distinct(result) and are_worthwhile(result, cutoff) }
   claim if succeeds {
@@ -40,13 +42,16 @@ fn measure_affordable<Item, Gain: Amount, E>(
 
   claim if succeeds {
     every opening in result {
-      opening.index < costs.size and costs[opening.index] <= budget
+      opening.index < costs.size
+        and costs[opening.index] <= budget
+        and not is_required[opening.index]
     }
   }
 
   claim if succeeds {
     every index, cost in costs {
       cost > budget
+        or is_required[index]
         or (any opening in result { opening.index == index })
         or is_dropped(index, cutoff, candidates, measure)
     }
@@ -62,15 +67,18 @@ fn measure_affordable<Item, Gain: Amount, E>(
       is_fresh(opening.index, opening.gain, candidates, measure)
     }
 
-    invariant every opening in openings { opening.index < index and costs[opening.index] <= budget }
+    invariant every opening in openings {
+      opening.index < index and costs[opening.index] <= budget and not is_required[opening.index]
+    }
 
     invariant every done in 0..index {
       costs[done] > budget
+        or is_required[done]
         or (any opening in openings { opening.index == done })
         or is_dropped(done, cutoff, candidates, measure)
     }
 
-    if cost > budget { continue }
+    if cost > budget or is_required[index] { continue }
     gain = measure(candidates[index])
     if is_worth_picking(index, gain, cutoff) { openings.push(Pick { index, gain }) }
   }

@@ -1,7 +1,7 @@
 // This file is only here for its proofs, and the package's users can't import it.
 import ./lazygreedy {
-  Amount, BudgetSelection, NegativeBudget, NegativeCost, NotANumber, Selection, select,
-  select_until, select_within_until,
+  Amount, BadRequirement, BudgetSelection, NegativeBudget, NegativeCost, NotANumber, Selection,
+  select, select_until, select_within_until,
 }
 
 part proofs/limits
@@ -250,11 +250,13 @@ pub fn proved_select_within_until<Gain: Amount, E>(
   add: fn(edit Int, Int) fails E,
   is_enough: fn(Int) -> Bool fails E,
   cutoff: pure fn(Gain) -> Bool uses nothing,
-) -> BudgetSelection<Int, Gain> fails NegativeBudget | NegativeCost | NotANumber | E {
+  required: [Int],
+) -> BudgetSelection<Int, Gain>
+    fails NegativeBudget | NegativeCost | BadRequirement | NotANumber | E {
   claim terminates
   claim never panics
 
-  select_within_until(candidates, budget, cost, start, gain, add, is_enough, cutoff)
+  select_within_until(candidates, budget, cost, start, gain, add, is_enough, cutoff, required)
 }
 
 pub fn select_within_by_floats<E>(
@@ -266,6 +268,9 @@ pub fn select_within_by_floats<E>(
   add: fn(edit Int, Int) fails E,
   is_enough: fn(Int) -> Bool fails E,
   cutoff: pure fn(F64) -> Bool uses nothing,
-) fails NegativeBudget | NegativeCost | NotANumber | E {
-  _ = proved_select_within_until(candidates, budget, cost, start, gain, add, is_enough, cutoff)
+  required: [Int],
+) fails NegativeBudget | NegativeCost | BadRequirement | NotANumber | E {
+  _ = proved_select_within_until(
+    candidates, budget, cost, start, gain, add, is_enough, cutoff, required,
+  )
 }

@@ -1,0 +1,69 @@
+// The candidates that a selection within a budget has to begin with.
+
+part of lazygreedy
+
+// Why the required candidates can't be picked as they're listed. Each case has the index at fault.
+pub type BadRequirement = no_such_candidate(Int) | repeated(Size) | over_budget(Size)
+
+BadRequirement is Shown {
+  fn text(self) -> Text {
+    match self {
+      :no_such_candidate(index) => "candidate {index} is required, but there's no such candidate"
+      :repeated(index) => "candidate {index} is required twice"
+      :over_budget(index) => "candidate {index} is required, but doesn't fit in the budget"
+    }
+  }
+}
+
+// Says of each of `count` candidates whether it's required.
+fn mark_required(required: [Int], count: Size) -> List<Bool> fails BadRequirement {
+  for index in required {
+    if index < 0 or index >= count { fail :no_such_candidate(index) }
+  }
+
+  var is_required = List.filled(count, false)
+  for index in required {
+    if is_required[index] { fail :repeated(index) }
+    is_required[index] = true
+  }
+
+  is_required
+}
+
+// Adds up the required candidates' costs.
+fn charge_required(required: [Int], costs: [Cost], budget: Int) -> Int fails BadRequirement {
+  var spent = 0
+  for index in required {
+    if costs[index] > budget - spent { fail :over_budget(index) }
+    spent += Int(costs[index])
+  }
+
+  spent
+}
+
+// Picks the required candidates in order, whatever they gain. `spent` is what they cost in all.
+fn pick_required<Item, State: Owned + Copy, Gain: Amount, E>(
+  candidates: [Item],
+  required: [Int],
+  spent: Int,
+  take start: State,
+  gain: fn(State, Item) -> Gain fails E,
+  add: fn(edit State, Item) fails E,
+) -> BudgetSelection<State, Gain> fails NotANumber | E {
+  var selection = BudgetSelection<State, Gain> {
+    picks: [],
+    spent,
+    history: proof_only([Snapshot { state: start }]),
+    state: start,
+  }
+
+  for index in required {
+    measured = gain(selection.state, candidates[index])
+    if measured != measured { fail NotANumber { index } }
+    add(edit selection.state, candidates[index])
+    selection.picks.push(Pick { index, gain: measured })
+    selection.history = proof_only(selection.history + [Snapshot { state: selection.state }])
+  }
+
+  selection
+}
