@@ -51,8 +51,15 @@ fn is_better_value(gained: Int, cost: Int, other_gained: Int, other_cost: Int) -
   gained * other_cost > other_gained * cost
 }
 
-fn plain_run(problem: Problem, by_value: Bool) -> Outcome {
+fn plain_run(problem: Problem, required: [Size], by_value: Bool) -> Outcome {
   var run = Outcome { picks: [], state: problem.start else no_readings, spent: 0 }
+  for index in required {
+    sensor = problem.sensors[index]
+    run.picks.push(Pick { index, gain: gain(run.state, sensor) })
+    add(edit run.state, sensor)
+    run.spent += sensor.cost
+  }
+
   while not problem.is_enough(run.state) {
     var best: Pick<Int>? = none
     for index, sensor in problem.sensors {
@@ -81,8 +88,8 @@ fn plain_run(problem: Problem, by_value: Bool) -> Outcome {
   run
 }
 
-fn plain_outcome(problem: Problem) -> Outcome {
-  (by_value, by_gain) = (plain_run(problem, true), plain_run(problem, false))
+fn plain_outcome(problem: Problem, required: [Size] = []) -> Outcome {
+  (by_value, by_gain) = (plain_run(problem, required, true), plain_run(problem, required, false))
   cheaper = if by_gain.spent < by_value.spent { by_gain } else { by_value }
   richer = if score(by_gain.state) > score(by_value.state) { by_gain } else { by_value }
   match (problem.is_enough(by_value.state), problem.is_enough(by_gain.state)) {
@@ -145,6 +152,43 @@ test "it gives the same with huge gains and costs" (problem: Problem) {
   expect outcome == plain_outcome(problem)
 }
 
+// Turns any numbers into the indexes of distinct sensors that fit in the budget together.
+fn as_required(wishes: [u8], sensors: [Sensor], budget: Int) -> List<Size> {
+  var required = List<Size>(), room = budget
+  if sensors.is_empty() { return required }
+  for wish in wishes {
+    index = Int(wish) % sensors.size
+    if required.has(index) or sensors[index].cost > room { continue }
+    required.push(index)
+    room -= sensors[index].cost
+  }
+
+  required
+}
+
+type Wishes = List<u8> where it.size <= 3
+
+test "it gives what the two plain runs would, after the required sensors" (
+  problem: Problem,
+  wishes: Wishes,
+) {
+  required = as_required(wishes, problem.sensors, problem.budget)
+  selection = select_within_until(
+    problem.sensors,
+    problem.budget,
+    cost_of,
+    problem.start else no_readings,
+    gain,
+    add,
+    state => problem.is_enough(state),
+    gained => problem.cuts_off(gained),
+    required,
+  )
+
+  outcome = Outcome { picks: selection.picks, state: selection.state, spent: selection.spent }
+  expect outcome == plain_outcome(problem, required)
+}
+
 // Tries every choice of sensors that fits in the budget.
 fn best_possible(sensors: [Sensor], budget: Int, state: Readings) -> Int {
   first = sensors.first() else return score(state)
@@ -159,4 +203,25 @@ fn best_possible(sensors: [Sensor], budget: Int, state: Readings) -> Int {
 test "it reaches 40 percent of the best possible" (sensors: [Sensor; 8], budget: Budget) {
   reached = score(select_within(sensors, budget, cost_of, no_readings, gain, add).state)
   expect 100 * reached >= 40 * best_possible(sensors, budget, no_readings)
+}
+
+test "after the required sensors, it adds 40 percent of the most that the others could" (
+  sensors: [Sensor; 8],
+  budget: Budget,
+  wishes: Wishes,
+) {
+  required = as_required(wishes, sensors, budget)
+  var state = no_readings, room = Int(budget), others = List<Sensor>()
+  for index, sensor in sensors {
+    if required.has(index) {
+      add(edit state, sensor)
+      room -= sensor.cost
+    } else {
+      others.push(sensor)
+    }
+  }
+
+  selection = select_within(sensors, budget, cost_of, no_readings, gain, add, required: required)
+  added = score(selection.state) - score(state)
+  expect 100 * added >= 40 * (best_possible(others, room, state) - score(state))
 }
