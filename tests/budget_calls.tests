@@ -1,6 +1,6 @@
 // Checks the calls that picking within a budget makes to its user's functions, and what happens
 // when one fails. The score is arbitrary, since none of this depends on diminishing returns.
-import lazygreedy { BudgetSelection, select_within_until }
+import lazygreedy { BadRequirement, BudgetSelection, Pick, select_within_until }
 
 type Gain = Int where -1 <= it <= 8
 type Cost = Int where 0 <= it <= 5
@@ -39,7 +39,11 @@ CallLog is Recorder {
   }
 }
 
-fn solve(problem: Problem, edit log: CallLog) -> BudgetSelection<List<Size>, Int> {
+fn solve(
+  problem: Problem,
+  edit log: CallLog,
+  required: [Int] = [],
+) -> BudgetSelection<List<Size>, Int> {
   with Recorder = edit log {
     select_within_until(
       List<Size>.filled_by(problem.candidates.size, index => index),
@@ -62,6 +66,7 @@ fn solve(problem: Problem, edit log: CallLog) -> BudgetSelection<List<Size>, Int
         added.size >= problem.target
       },
       gain => gain == problem.cut_gain,
+      required,
     )
   }
 }
@@ -88,9 +93,14 @@ fn Measurement.standing(self, by_value: Bool) -> (Bool, Int, Int) {
 }
 
 // The calls that one run needs. It only ever measures or picks the candidate that fits and leads
-// on the latest gains, and begins with the measurements of the starting state.
-fn needed_by_run(problem: Problem, shared: [Measurement], by_value: Bool) -> List<Call> {
-  var calls = List<Call>(), latest = copy shared, added = List<Size>()
+// on the latest gains, and begins with the measurements of the state after the required picks.
+fn needed_by_run(
+  problem: Problem,
+  required: [Size],
+  shared: [Measurement],
+  by_value: Bool,
+) -> List<Call> {
+  var calls = List<Call>(), latest = copy shared, added = copy required
   while added.size < problem.target {
     room = problem.budget - problem.cost(added)
     latest.retain(last => last.cost <= room and last.gain > 0 and last.gain != problem.cut_gain)
@@ -113,35 +123,124 @@ fn needed_by_run(problem: Problem, shared: [Measurement], by_value: Bool) -> Lis
   calls
 }
 
-test "it makes just the calls that it needs" (problem: Problem) {
+fn needed_calls(problem: Problem, required: [Size]) -> List<Call> {
   var needed = List.filled_by(problem.candidates.size, index => Call.cost(index))
-  needed.push(:is_enough([]))
+  for round, index in required {
+    needed.push(:gain(required[..round], index))
+    needed.push(:add(required[..round], index))
+  }
+
+  needed.push(:is_enough(required))
+  if required.size >= problem.target { return needed }
 
   var shared = List<Measurement>()
   for index, candidate in problem.candidates {
-    if problem.target == 0 or candidate.cost > problem.budget { continue }
-    needed.push(:gain([], index))
+    if required.has(index) or problem.cost(required) + candidate.cost > problem.budget { continue }
+    needed.push(:gain(required, index))
     shared.push(Measurement {
       index,
-      gain: problem.gain([], index),
+      gain: problem.gain(required, index),
       cost: candidate.cost,
-      round: 0,
+      round: required.size,
     })
   }
 
-  var log = CallLog { breaks_at: none }
-  _ = solve(problem, edit log)
-  expect log.calls
-    == needed + needed_by_run(problem, shared, true) + needed_by_run(problem, shared, false)
+  needed
+    + needed_by_run(problem, required, shared, true)
+    + needed_by_run(problem, required, shared, false)
 }
 
-test "a failure of any call is passed on, and nothing is called after it" (problem: Problem) {
+type Wishes = List<u8> where it.size <= 3
+
+// Turns any numbers into the indexes of distinct candidates that fit in the budget together.
+fn Problem.as_required(self, wishes: [u8]) -> List<Size> {
+  var required = List<Size>()
+  if @candidates.is_empty() { return required }
+  for wish in wishes {
+    index = Int(wish) % @candidates.size
+    if @cost(required) + @candidates[index].cost <= @budget { required.push_unique(index) }
+  }
+
+  required
+}
+
+test "it makes just the calls that it needs" (problem: Problem, wishes: Wishes) {
+  required = problem.as_required(each([], wishes))
+  var log = CallLog { breaks_at: none }
+  _ = solve(problem, edit log, required)
+  expect log.calls == needed_calls(problem, required)
+}
+
+test "a failure of any call is passed on, and nothing is called after it" (
+  problem: Problem,
+  wishes: Wishes,
+) {
+  required = problem.as_required(each([], wishes))
   var full_log = CallLog { breaks_at: none }
-  _ = solve(problem, edit full_log)
+  _ = solve(problem, edit full_log, required)
   calls = full_log.calls
   for breaks_at in 0..calls.size {
     var log = CallLog { breaks_at }
-    expect solve(problem, edit log) fails Broken { call_number } and call_number == breaks_at
+    expect solve(problem, edit log, required) fails Broken { call_number }
+      and call_number == breaks_at
     expect log.calls == calls[..=breaks_at]
+  }
+}
+
+// Does by hand what requiring does: adds them to the state, takes them out of the list, and then
+// patches up the indexes and the amount spent.
+test "any score gets the required picks, and then what a call on the others would give" (
+  problem: Problem,
+  wishes: Wishes,
+) {
+  required = problem.as_required(wishes)
+  others = List<Size>
+    .filled_by(problem.candidates.size, index => index)
+    .filter(index => not required.has(index))
+  rest = select_within_until(
+    others,
+    problem.budget - problem.cost(required),
+    index => problem.candidates[index].cost,
+    required,
+    (added, index) => problem.gain(added, index),
+    (edit added, index) => added.push(index),
+    added => added.size >= problem.target,
+    gain => gain == problem.cut_gain,
+  )
+
+  var picks = List<Pick<Int>>()
+  for round, index in required {
+    picks.push(Pick { index, gain: problem.gain(required[..round], index) })
+  }
+
+  for pick in rest.picks {
+    picks.push(Pick { index: others[pick.index], gain: pick.gain })
+  }
+
+  var log = CallLog { breaks_at: none }
+  selection = solve(problem, edit log, required)
+  expect selection.picks == picks
+  expect selection.state == rest.state
+  expect selection.spent == problem.cost(required) + rest.spent
+}
+
+type AnyIndex = Int where -1 <= it <= 6
+type AnyIndexes = List<AnyIndex> where it.size <= 3
+
+test "a required list is refused just if it can't be picked, and then only costs were asked" (
+  problem: Problem,
+  required: AnyIndexes,
+) {
+  count = problem.candidates.size
+  can_be_picked = required.all(index => 0 <= index < count)
+    and Set.of(required).size == required.size
+    and problem.cost(required.map(index => Size(index))) <= problem.budget
+
+  var log = CallLog { breaks_at: none }
+  if can_be_picked {
+    expect solve(problem, edit log, required).state.starts_with(required.map(index => Size(index)))
+  } else {
+    expect solve(problem, edit log, required) fails BadRequirement(_)
+    expect log.calls == List.filled_by(count, index => Call.cost(index))
   }
 }
