@@ -12,7 +12,9 @@ fn by_value(candidates: [Candidate]) -> List<Int> {
     .sorted_by(index => -candidates[index].gain * 60 / candidates[index].cost)
 }
 
-fn check_budget(candidates: [Candidate], budget: Int) {
+fn check_budget(candidates: [Candidate], budget: Int, required_count: Size) {
+  // The last candidates are required, from the very last one back.
+  required = List.filled_by(required_count, at => count - 1 - at)
   var costs_asked = 0, measurements = 0
   selection = lazygreedy.select_within(
     candidates,
@@ -27,11 +29,12 @@ fn check_budget(candidates: [Candidate], budget: Int) {
       candidate.gain
     },
     (edit _, _) => {},
+    required: required,
   )
 
-  var expected = List<Int>(), spent = 0
+  var expected = copy required, spent = required.sum(index => candidates[index].cost)
   for index in by_value(candidates) {
-    if spent + candidates[index].cost > budget { continue }
+    if index >= count - required_count or spent + candidates[index].cost > budget { continue }
     expected.push(index)
     spent += candidates[index].cost
   }
@@ -44,15 +47,24 @@ fn check_budget(candidates: [Candidate], budget: Int) {
   if costs_asked != count { panic("it asked for {costs_asked} costs") }
 
   // Each run's picks after its first take one measurement. The run by gain makes no more picks.
-  if measurements > count + 2 * (expected.size - 1) { panic("it took {measurements} measurements") }
+  later_picks = max(expected.size - required_count - 1, 0)
+  if measurements > count + 2 * later_picks { panic("it took {measurements} measurements") }
 }
 
 fn main() {
   candidates =
     List.filled_by(count, index => Candidate { gain: 1 + index * 7919 % 1009, cost: 1 + index % 6 })
-  for budget in [10, count, 6 * count] {
+  for (budget, required_count) in [
+    (10, 0),
+    (count, 0),
+    (6 * count, 0),
+    (2 * count, count / 2),
+    (6 * count, count),
+  ] {
     start = Clock.monotonic()
-    check_budget(candidates, budget)
-    Console.print("a budget of {budget}: {Clock.monotonic() - start}")
+    check_budget(candidates, budget, required_count)
+    Console.print(
+      "a budget of {budget}, with {required_count} required: {Clock.monotonic() - start}"
+    )
   }
 }
