@@ -44,6 +44,7 @@ pub fn select_within<Item, State: Owned + Copy, Gain: Amount, E>(
   required: [Int] = [],
 ) -> BudgetSelection<State, Gain>
     fails NegativeBudget | NegativeCost | BadRequirement | NotANumber | E {
+  claim if succeeds { result.begins_with(required) }
   claim if succeeds {
     0 <= result.spent <= budget and result.spent_their_costs(candidates, cost)
   }
@@ -53,28 +54,49 @@ pub fn select_within<Item, State: Owned + Copy, Gain: Amount, E>(
   }
 
   claim if succeeds {
-    result.plain().has_no_repeats() and are_worthwhile(result.picks, cutoff)
+    result.plain().has_no_repeats() and result.is_worthwhile_from(required.size, cutoff)
   }
 
   claim if succeeds { result.is_built_by(candidates, add) }
   claim if succeeds
       and has_sound_ranks<Gain>()
       and is_threshold(cutoff)
-      and result.plain().gains_never_rose(candidates, gain) {
+      and result.plain().gains_never_rose_from(required.size, candidates, gain) {
     any costs: List<Cost> {
       are_costs(costs, candidates, cost)
-        and (result.is_greedy_from(0, rank_by_value<Gain>, candidates, costs, budget, gain, cutoff)
-          or result.is_greedy_from(0, rank_by_gain<Gain>, candidates, costs, budget, gain, cutoff))
+        and (result.is_greedy_from(
+          required.size,
+          rank_by_value<Gain>,
+          candidates,
+          costs,
+          budget,
+          gain,
+          cutoff,
+        )
+          or result.is_greedy_from(
+            required.size,
+            rank_by_gain<Gain>,
+            candidates,
+            costs,
+            budget,
+            gain,
+            cutoff,
+          ))
         and result.left_nothing_to_pick(candidates, costs, budget, gain, cutoff)
     }
   }
 
   claim if succeeds { is_priced(candidates, budget, cost) }
   claim if fails {
-    not (is_priced(candidates, budget, cost) and never_fail(candidates, gain, add, _ => false))
+    not (is_priced(candidates, budget, cost)
+      and can_be_required(required, candidates, budget, cost)
+      and never_fail(candidates, gain, add, _ => false))
   }
 
   claim if fails NotANumber { index } { is_ever_nan(index, candidates, gain) }
+  claim if fails BadRequirement(:no_such_candidate(index)) {
+    required.has(index) and not (0 <= index < candidates.size)
+  }
 
   select_within_until(candidates, budget, cost, start, gain, add, _ => false, cutoff, required)
 }
@@ -95,6 +117,7 @@ pub fn select_within_until<Item, State: Owned + Copy, Gain: Amount, E>(
   required: [Int] = [],
 ) -> BudgetSelection<State, Gain>
     fails NegativeBudget | NegativeCost | BadRequirement | NotANumber | E {
+  claim if succeeds { result.begins_with(required) }
   claim if succeeds {
     0 <= result.spent <= budget and result.spent_their_costs(candidates, cost)
   }
@@ -104,19 +127,38 @@ pub fn select_within_until<Item, State: Owned + Copy, Gain: Amount, E>(
   }
 
   claim if succeeds {
-    result.plain().has_no_repeats() and are_worthwhile(result.picks, cutoff)
+    result.plain().has_no_repeats() and result.is_worthwhile_from(required.size, cutoff)
   }
 
-  claim if succeeds { result.plain().picked_only_until(is_enough) }
+  claim if succeeds {
+    result.plain().picked_only_until_from(required.size, is_enough)
+  }
+
   claim if succeeds { result.is_built_by(candidates, add) }
   claim if succeeds
       and has_sound_ranks<Gain>()
       and is_threshold(cutoff)
-      and result.plain().gains_never_rose(candidates, gain) {
+      and result.plain().gains_never_rose_from(required.size, candidates, gain) {
     any costs: List<Cost> {
       are_costs(costs, candidates, cost)
-        and (result.is_greedy_from(0, rank_by_value<Gain>, candidates, costs, budget, gain, cutoff)
-          or result.is_greedy_from(0, rank_by_gain<Gain>, candidates, costs, budget, gain, cutoff))
+        and (result.is_greedy_from(
+          required.size,
+          rank_by_value<Gain>,
+          candidates,
+          costs,
+          budget,
+          gain,
+          cutoff,
+        )
+          or result.is_greedy_from(
+            required.size,
+            rank_by_gain<Gain>,
+            candidates,
+            costs,
+            budget,
+            gain,
+            cutoff,
+          ))
         and (is_enough(result.state) returns true
           or result.left_nothing_to_pick(candidates, costs, budget, gain, cutoff))
     }
@@ -124,10 +166,15 @@ pub fn select_within_until<Item, State: Owned + Copy, Gain: Amount, E>(
 
   claim if succeeds { is_priced(candidates, budget, cost) }
   claim if fails {
-    not (is_priced(candidates, budget, cost) and never_fail(candidates, gain, add, is_enough))
+    not (is_priced(candidates, budget, cost)
+      and can_be_required(required, candidates, budget, cost)
+      and never_fail(candidates, gain, add, is_enough))
   }
 
   claim if fails NotANumber { index } { is_ever_nan(index, candidates, gain) }
+  claim if fails BadRequirement(:no_such_candidate(index)) {
+    required.has(index) and not (0 <= index < candidates.size)
+  }
 
   if budget < 0 { fail NegativeBudget {} }
   costs = ask_costs(candidates, cost)

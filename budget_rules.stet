@@ -20,6 +20,33 @@ spec fn BudgetSelection.has_full_history(self) -> Bool {
   @history.size == @picks.size + 1 and identical(@history[@picks.size].state, @state)
 }
 
+// The first picks are the required candidates, in order.
+spec fn BudgetSelection.begins_with(self, required: [Int]) -> Bool {
+  required.size <= @picks.size and every round, index in required { @picks[round].index == index }
+}
+
+spec fn are_candidates(required: [Int], count: Int) -> Bool {
+  every index in required { 0 <= index < count }
+}
+
+spec fn are_unrepeated(required: [Int]) -> Bool {
+  every later in 0..required.size {
+    every earlier in 0..later { required[earlier] != required[later] }
+  }
+}
+
+// The required indexes are those of distinct candidates, which fit in the budget together.
+spec fn can_be_required<Item, E>(
+  required: [Int],
+  candidates: [Item],
+  budget: Int,
+  cost: fn(Item) -> i128 fails E,
+) -> Bool {
+  are_candidates(required, candidates.size)
+    and are_unrepeated(required)
+    and required.sum(index => asked_cost(candidates, cost, index)) <= budget
+}
+
 // The list has each candidate's cost.
 spec fn are_costs<Item, E>(
   costs: [Cost],

@@ -17,12 +17,24 @@ BadRequirement is Shown {
 
 // Says of each of `count` candidates whether it's required.
 fn mark_required(required: [Int], count: Size) -> List<Bool> fails BadRequirement {
+  claim succeeds == (are_candidates(required, count) and are_unrepeated(required))
+  claim if succeeds {
+    result.size == count and every index in 0..count { result[index] == required.has(index) }
+  }
+
+  claim if fails BadRequirement(:no_such_candidate(index)) {
+    required.has(index) and not (0 <= index < count)
+  }
+
   for index in required {
     if index < 0 or index >= count { fail :no_such_candidate(index) }
   }
 
   var is_required = List.filled(count, false)
-  for index in required {
+  for at, index in required {
+    invariant is_required.size == count and are_unrepeated(required[..at])
+    invariant every other in 0..count { is_required[other] == required[..at].has(other) }
+
     if is_required[index] { fail :repeated(index) }
     is_required[index] = true
   }
@@ -32,8 +44,18 @@ fn mark_required(required: [Int], count: Size) -> List<Bool> fails BadRequiremen
 
 // Adds up the required candidates' costs.
 fn charge_required(required: [Int], costs: [Cost], budget: Int) -> Int fails BadRequirement {
+  require budget >= 0
+
+  spec total = required.sum(index => cost_at(costs, index))
+
+  claim if succeeds { result == total and 0 <= result <= budget }
+  claim if fails { total > budget }
+  claim if fails BadRequirement(problem) { problem is :over_budget(_) }
+
   var spent = 0
-  for index in required {
+  for at, index in required {
+    invariant spent == required[..at].sum(done => cost_at(costs, done)) and 0 <= spent <= budget
+
     if costs[index] > budget - spent { fail :over_budget(index) }
     spent += Int(costs[index])
   }
@@ -50,6 +72,19 @@ fn pick_required<Item, State: Owned + Copy, Gain: Amount, E>(
   gain: fn(State, Item) -> Gain fails E,
   add: fn(edit State, Item) fails E,
 ) -> BudgetSelection<State, Gain> fails NotANumber | E {
+  claim if succeeds {
+    result.picks.size == required.size and result.begins_with(required)
+  }
+
+  claim if succeeds {
+    result.spent == spent and result.plain().runs_from(old start)
+  }
+
+  claim if succeeds { result.plain().has_true_gains(candidates, gain) }
+  claim if succeeds { result.is_built_by(candidates, add) }
+  claim if fails { not never_fail(candidates, gain, add, _ => false) }
+  claim if fails NotANumber { index } { is_ever_nan(index, candidates, gain) }
+
   var selection = BudgetSelection<State, Gain> {
     picks: [],
     spent,
@@ -57,7 +92,12 @@ fn pick_required<Item, State: Owned + Copy, Gain: Amount, E>(
     state: start,
   }
 
-  for index in required {
+  for round, index in required {
+    invariant selection.picks.size == round and selection.begins_with(required[..round])
+    invariant selection.spent == spent and selection.plain().runs_from(old start)
+    invariant selection.plain().has_true_gains(candidates, gain)
+    invariant selection.is_built_by(candidates, add)
+
     measured = gain(selection.state, candidates[index])
     if measured != measured { fail NotANumber { index } }
     add(edit selection.state, candidates[index])
