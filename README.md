@@ -72,8 +72,8 @@ It has to have diminishing returns: a candidate's gain never rises as others are
 The first pick measures every candidate. Each later one takes at least one measurement, and at worst one for each remaining candidate. Finding that a cutoff has been reached can cost as much as a pick. Apart from your functions, a measurement takes O(log n) time, and a candidate takes a few words of memory. Ranking all of a million candidates with fixed gains takes about a second.
 
 ## Picking within a budget
-    select_within(candidates, budget, cost, start, gain, add, cutoff = no_cutoff)
-    select_within_until(candidates, budget, cost, start, gain, add, is_enough, cutoff = no_cutoff)
+    select_within(candidates, budget, cost, start, gain, add, cutoff = no_cutoff, required = [])
+    select_within_until(candidates, budget, cost, start, gain, add, is_enough, cutoff = no_cutoff, required = [])
 
 These take a budget in place of the limit. This program writes a summary under a word limit:
 
@@ -117,9 +117,10 @@ in 9 words:
 | `start` | As above, but it has to be of a type that can be copied. |
 | `gain(state, candidate)` | As above, but an integer or a float. For a distinct type of your own, write a line such as `Cents is lazygreedy.Amount { fn widened(self) -> i128 { Int(self) } }`. |
 | `cutoff(gain)` | Whether a gain is too little. It tests the gain, and never the gain per cost. It's written as above, but only drops the candidate that it's true of, and picking goes on with the others. |
-| `is_enough(state)` | Stops a run once this is true. It's asked once of `start`, and then after each pick. |
+| `is_enough(state)` | Stops a run once this is true. It's asked once of the state that the runs start from, and then after each of their picks. |
+| `required` | The indexes of candidates to pick first. See [Requiring candidates](#requiring-candidates). |
 
-Both return a `BudgetSelection`, which has `picks` and `state` as a `Selection` does, and the amount `spent`. They fail as the other calls do, in either run, and with `NegativeBudget` or `NegativeCost { index }` before anything is measured.
+Both return a `BudgetSelection`, which has `picks` and `state` as a `Selection` does, and the amount `spent`. They fail as the other calls do, in either run, and with `NegativeBudget`, `NegativeCost { index }` or a `BadRequirement` before anything is measured.
 
 **There are two runs** from `start`, so `add` is also called for picks that you don't get. Each run picks from the candidates that fit in what's left of the budget, until there are none. It drops a candidate that's measured at a gain of zero or less, even a free one. A tie goes to the earlier candidate.
 - The run *by value* takes the most gain per unit of cost. Free candidates come first, highest gain first.
@@ -136,6 +137,48 @@ Whole numbers are compared and added up exactly, however large. Floats are divid
 With diminishing returns, and any cutoff a plain threshold, you get exactly what the two runs would give if they measured everything for each pick. If the score is also non-negative and never falls, and there's no cutoff or target, that's at least 40 percent of the best possible within the budget (Tang and others, 2021).
 
 A candidate is never measured when it doesn't fit, and the runs share their measurements of `start`. After that, each is as lazy as `select`. A million candidates with fixed gains take about two seconds and 130 MB.
+
+### Requiring candidates
+List them by index in `required`. This summary has to open with its headline:
+
+```stet
+import local/lazygreedy
+
+fn word_count(sentence: Str) -> Int { sentence.words().count() }
+
+fn new_words(covered: Set<Text>, sentence: Str) -> Int {
+  Set<Text>.of(sentence.words().map(word => "{word}")).count(word => not covered.has(word))
+}
+
+fn cover(edit covered: Set<Text>, sentence: Str) {
+  for word in sentence.words() { covered.add(word) }
+}
+
+fn main() {
+  sentences: List<Str> = ["flood warning", "the river rose all night", "the bridge is shut"]
+  summary =
+    lazygreedy.select_within(sentences, 6, word_count, Set<Text>(), new_words, cover, required: [0])
+  Console.print("in {summary.spent} words:")
+  for pick in summary.picks { Console.print("+{pick.gain} {sentences[pick.index]}") }
+}
+```
+```text
+in 6 words:
++2 flood warning
++4 the bridge is shut
+```
+
+They're picked first, in your order. Each is measured once, at its turn, and is listed with its gain, added to the state and counted in `spent`. **What they gain doesn't matter:** they're picked at a gain of zero or less, at one that the cutoff is true of, and when the state is already enough. A NaN is still refused.
+
+The two runs then start from that state in place of `start`, with the other candidates and the rest of the budget, and are compared by their own picks. The 40 percent is then a share of the most that the others could add.
+
+A list that can't be picked fails with a `BadRequirement`, before anything is measured:
+
+| Case | What's wrong |
+|-|-|
+| `:no_such_candidate(index)` | The index is negative, or past the last candidate. |
+| `:repeated(index)` | It's listed more than once. |
+| `:over_budget(index)` | They cost more than the budget, and this is the first that doesn't fit. |
 
 ## What's proved
 These are proved of `select` and `select_until`, with Int and F64 gains, and any functions of yours that have no side effects. The proofs take the candidates and the state to be Ints, though the code never looks inside either.
@@ -161,17 +204,18 @@ The claims are in lazygreedy.stet and proved.stet, and rules.stet defines the te
 These are proved of `select_within` and `select_within_until`, with F64 gains and with a stand-in for any other type of gain, and any functions of yours that have no side effects. The candidates and the state are again Ints.
 
 Of every call:
-- It succeeds if neither the budget nor a cost is negative, your functions never fail and no gain is ever NaN. It never succeeds with a negative budget or cost. A `NotANumber` names a candidate whose gain is NaN in some state.
+- It succeeds if neither the budget nor a cost is negative, the required indexes are those of distinct candidates that fit in the budget together, your functions never fail and no gain is ever NaN. It never succeeds with a negative budget or cost. A `NotANumber` names a candidate whose gain is NaN in some state, and a `:no_such_candidate` names a required index that's no candidate's.
 - `select_within_until`, which `select_within` only calls, ends and doesn't panic, as long as your functions do the same and memory lasts. For whole gains, it's proved separately that dividing them and adding them up doesn't panic.
 
 Of a call that succeeds, whatever the score does:
+- The picks begin with the required candidates, in your order. They count as picks in the next three lines.
 - The amount spent is the sum of the picks' costs, and is no more than the budget.
 - No candidate is picked twice, and each pick's gain is its gain in the state just before it was added.
 - The returned state is what `add` makes of the starting state and the picks, in order.
-- The cutoff is true of no pick's gain, and no pick is made once `is_enough` is true. With Int or F64 gains, each pick gains more than zero.
+- After the required picks, the cutoff is true of no pick's gain, and no pick is made in a state that `is_enough` is true of. With Int or F64 gains, each of those picks gains more than zero.
 
-With Int or F64 gains, if no pick raises a remaining candidate's gain, and any cutoff is `gain => gain <= n` for an `n` of the gains' type:
-- The picks are those of one of the two runs. Each comes first in that run's order, of all the candidates that were left, fitted, and gained more than zero and the cutoff, and is the earliest of any that tie. They only stop when there's no such candidate, or the state is enough. Choosing between the runs is only tested.
+With Int or F64 gains, if no pick after the required ones raises a remaining candidate's gain, and any cutoff is `gain => gain <= n` for an `n` of the gains' type:
+- The picks after the required ones are those of one of the two runs. Each comes first in that run's order, of all the candidates that were left, fitted, and gained more than zero and the cutoff, and is the earliest of any that tie. They only stop when there's no such candidate, or the state is enough. Choosing between the runs is only tested.
 
 Whole gains per cost, for costs above zero, are in the order of their exact quotients, and totals of whole gains are in the order of their exact sums.
 
@@ -193,12 +237,14 @@ Most of these are tested on generated problems, against plain greedy selection, 
 Within a budget, against two runs that measure everything, a search of every choice or a log of the calls:
 - You get the better of the two runs, by the table above.
 - The run by value puts free candidates first, highest gain first, and ranks floats by their rounded quotients.
-- The picks reach 40 percent of the best possible.
+- The picks reach 40 percent of the best possible, or after required ones, add 40 percent of the most that the others could.
+- Whatever the score does, the picks after the required ones are those of a call with nothing required, from that state, with the other candidates and the rest of the budget.
+- Each required candidate is measured and added once, at its turn. A list that can't be picked is refused before anything is measured, with the case and the index in the table above.
 - Each cost is asked for once, and a negative one is refused before anything is measured.
-- A candidate is only measured while it fits and could still win, and the runs share their measurements of the starting state.
+- A candidate is only measured while it fits and could still win, and the runs share their measurements of the state that they start from.
 - A candidate that's measured at zero or less, or cut off, isn't measured or picked again in that run.
-- A failure of any of your functions is passed on, and none is called after it. A NaN is refused in either run.
+- A failure of any of your functions is passed on, and none is called after it. A NaN is refused in either run, and of a required candidate.
 - It works with gains of each type of integer and float, and the type of a gain, a cost, the budget or a setting doesn't limit the others.
 
 ## What's checked at run time
-Indexes into the candidates and their costs are in range, and the arithmetic on costs and whole gains doesn't overflow. `stet add` lists these as unproved guards, though the proofs that a call doesn't panic cover them for the types above.
+Indexes into the candidates, their costs and the picks are in range, and the arithmetic on costs and whole gains doesn't overflow. `stet add` lists these as unproved guards, though the proofs that a call doesn't panic cover them for the types above.
