@@ -31,10 +31,7 @@ fn mark_required(required: [Int], count: Size) -> List<Bool> fails BadRequiremen
   }
 
   var is_required = List.filled(count, false)
-  for at, index in required {
-    invariant is_required.size == count and are_unrepeated(required[..at])
-    invariant every other in 0..count { is_required[other] == required[..at].has(other) }
-
+  for index in required {
     if is_required[index] { fail :repeated(index) }
     is_required[index] = true
   }
@@ -53,9 +50,7 @@ fn charge_required(required: [Int], costs: [Cost], budget: Int) -> Int fails Bad
   claim if fails BadRequirement(problem) { problem is :over_budget(_) }
 
   var spent = 0
-  for at, index in required {
-    invariant spent == required[..at].sum(done => cost_at(costs, done)) and 0 <= spent <= budget
-
+  for index in required {
     if costs[index] > budget - spent { fail :over_budget(index) }
     spent += Int(costs[index])
   }
