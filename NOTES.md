@@ -23,7 +23,7 @@ With a budget, rules 9 to 11 hold too, rules 5 and 8 hold within each run, and s
 
 13. Whatever my score does, my picks never cost more than my budget, and the amount spent is the sum of their costs.
 14. Whatever my score does, I get no candidate twice, each gain is what that pick added, and the state holds just the returned picks, in order.
-15. With diminishing returns, and any cutoff a plain threshold, I get exactly what the two runs would give if they measured everything for each pick. If my score is also non-negative and never falls, and I give no cutoff or target, the run adds at least 40 percent of the most that could be added within the budget.
+15. With diminishing returns, and any cutoff a plain threshold, I get exactly what the two runs would give if they measured everything for each pick. If my score is also non-negative and never falls, and I give no cutoff or target, that's at least 40 percent of the best possible within the budget.
 16. The run by value takes free candidates first, highest gain first, and then the most gain per unit of cost. The run by gain takes the highest gain. A tie goes to the earlier candidate. Each run ends when nothing that's left fits, or its state is enough.
 17. I get the run whose state is enough, if just one's is. If both are, I get the one that spent less, and then the one that gained more. If neither is, I get the one that gained more, and then the one that spent less. If they still tie, I get the run by value.
 18. A candidate that's measured at zero or less, or at a gain that my cutoff is true of, is dropped from that run, even if it's free. Picking goes on with the others.
