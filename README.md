@@ -37,7 +37,7 @@ To limit what the picks cost, and not how many there are, see [Picking within a 
 | Parameter | What it is |
 |-|-|
 | `candidates` | A list of any type. Each is picked at most once. |
-| `limit` | The most picks to make. It may be 0, or more than there are candidates. |
+| `limit` | The most picks to make. It may be 0, or more than there are candidates. It's a `Size`, so one that's negative or above 2^56, such as `Int.max_value()`, panics. |
 | `start` | The starting state, of any type that holds no borrows. |
 | `gain(state, candidate)` | What the candidate would add to the score: an integer, a float or another plain ordered value. |
 | `add(edit state, candidate)` | Adds a pick to the state. |
@@ -181,7 +181,10 @@ A list that can't be picked fails with a `BadRequirement`, before anything is me
 | `:over_budget(index)` | They cost more than the budget, and this is the first that doesn't fit. |
 
 ## What's proved
-These are proved of `select` and `select_until`, with Int and F64 gains, and any functions of yours that have no side effects. The proofs take the candidates and the state to be Ints, though the code never looks inside either.
+All the proofs assume that your functions have no side effects. They take the candidates and the state to be Ints, though the code never looks inside either.
+
+### With a limit
+These are proved of `select` and `select_until`, with Int and F64 gains.
 
 Of every call:
 - It ends, and doesn't panic, as long as your functions do the same and memory lasts.
@@ -192,7 +195,7 @@ Of a call that succeeds:
 - The returned state is what `add` makes of the starting state and the picks, in order.
 - Each pick's gain is its gain in the state just before it was added.
 - The cutoff is true of no pick's gain, and no pick is made once `is_enough` is true.
-- Whatever the score does, a cutoff only stops it once each remaining candidate's gain has at some point been no more than one that the cutoff is true of.
+- Whatever the score does, a cutoff only stops it once each remaining candidate has at some point been at or below a gain that the cutoff is true of.
 - If no pick raises a remaining candidate's gain, each pick gains most of those that were left, and is the earliest of any that tie.
 - With the cutoff `gain => gain <= n`, where `n` is of the gains' type and isn't NaN, each pick gains more than `n`. That cutoff only stops it once each remaining candidate has gained `n` or less at some point. If no pick raises a remaining candidate's gain, the cutoff never stops it while one gains more.
 
@@ -201,23 +204,26 @@ For `select_until`, it's also proved that raising the limit only extends the lis
 The claims are in lazygreedy.stet and proved.stet, and rules.stet defines the terms of the first.
 
 ### Within a budget
-These are proved of `select_within` and `select_within_until`, with F64 gains and with a stand-in for any other type of gain, and any functions of yours that have no side effects. The candidates and the state are again Ints.
+These are proved of `select_within` and `select_within_until`, with F64 gains and with a stand-in for any other type of gain.
 
 Of every call:
-- It succeeds if neither the budget nor a cost is negative, the required indexes are those of distinct candidates that fit in the budget together, your functions never fail and no gain is ever NaN. It never succeeds with a negative budget or cost. A `NotANumber` names a candidate whose gain is NaN in some state, and a `:no_such_candidate` names a required index that's no candidate's.
+- It never succeeds with a negative budget or cost.
+- Otherwise it succeeds if the required candidates exist, are distinct and fit in the budget together, your functions never fail and no gain is ever NaN.
+- A `NotANumber` names a candidate whose gain is NaN in some state, and a `:no_such_candidate` names a required index that's no candidate's.
 - `select_within_until`, which `select_within` only calls, ends and doesn't panic, as long as your functions do the same and memory lasts. For whole gains, it's proved separately that dividing them and adding them up doesn't panic.
 
 Of a call that succeeds, whatever the score does:
-- The picks begin with the required candidates, in your order. They count as picks in the next three lines.
-- The amount spent is the sum of the picks' costs, and is no more than the budget.
+- The picks begin with the required candidates, in your order.
+- The amount spent is the sum of all the picks' costs, and is no more than the budget.
 - No candidate is picked twice, and each pick's gain is its gain in the state just before it was added.
-- The returned state is what `add` makes of the starting state and the picks, in order.
+- The returned state is what `add` makes of the starting state and all the picks, in order.
 - After the required picks, the cutoff is true of no pick's gain, and no pick is made in a state that `is_enough` is true of. With Int or F64 gains, each of those picks gains more than zero.
 
-With Int or F64 gains, if no pick after the required ones raises a remaining candidate's gain, and any cutoff is `gain => gain <= n` for an `n` of the gains' type:
-- The picks after the required ones are those of one of the two runs. Each comes first in that run's order, of all the candidates that were left, fitted, and gained more than zero and the cutoff, and is the earliest of any that tie. They only stop when there's no such candidate, or the state is enough. Choosing between the runs is only tested.
+With Int or F64 gains, diminishing returns, and either no cutoff or `gain => gain <= n` for an `n` of the gains' type:
+- The picks after the required ones are those of one of the two runs. Each ranks first in that run among the candidates that were left, fitted, and gained more than zero and the cutoff. A tie goes to the earlier candidate.
+- Picking only stops when there's no such candidate, or the state is enough.
 
-Whole gains per cost, for costs above zero, are in the order of their exact quotients, and totals of whole gains are in the order of their exact sums.
+**It's only tested that the runs rank by gain per cost and by gain, and that you get the better run.** The arithmetic that they use for whole numbers is proved: it compares gains per cost, and totals of gains, exactly.
 
 The claims are in budget.stet, proved.stet and proofs/exactness.stet, and budget_rules.stet defines their terms.
 
@@ -236,7 +242,7 @@ Most of these are tested on generated problems, against plain greedy selection, 
 
 Within a budget, against two runs that measure everything, a search of every choice or a log of the calls:
 - You get the better of the two runs, by the table above.
-- The run by value puts free candidates first, highest gain first, and ranks floats by their rounded quotients.
+- The run by gain ranks by gain. The run by value puts free candidates first, highest gain first, and ranks the others by gain per cost, which is rounded for floats.
 - The picks reach 40 percent of the best possible, or after required ones, add 40 percent of the most that the others could.
 - Whatever the score does, the picks after the required ones are those of a call with nothing required, from that state, with the other candidates and the rest of the budget.
 - Each required candidate is measured and added once, at its turn. A list that can't be picked is refused before anything is measured, with the case and the index in the table above.
