@@ -20,3 +20,19 @@ None of these breaks a rule, but each could hurt a user.
 
 ### What's called proved
 In a scratch copy, the run by value was changed to treat every cost above zero as 1. `stet prove proved.stet` still passed, since the claims take each run's order from the code that they judge. The tests caught it. README.md now says that the orders are only tested. Its other sentences match their claims.
+
+## 2027-01-06, a second review of the same code
+**No bug was found.**
+
+Tried from separate programs that import the package, where the first review didn't look:
+- 100,000 random problems with fixed gains, near ties, required lists, and gains, costs and budgets up to 2^63 - 1, through a Python library. All matched two runs in exact fractions. The 50,000 that stay below 2^53 matched in JavaScript and WebAssembly builds too.
+- Gains that are Decimals, Durations, Bools, distinct floats, the extremes of i128, tuples with both zeros, and records and arrays with a NaN inside. Cutoffs from ranged floats, Decimals and tuples.
+- Candidates that are `unique` or a slice, a `Frozen` state, a selection inside a gain function, and 32 calls through `tasks.map`. The compiler refuses a function that changes the candidates or `required` during a call.
+- A million overlapping sets, whose gains do fall: 3.4 s with a limit and 6.3 s within a budget. Candidates of 1.6 MB each didn't slow it. README.md's figures hold: 1.4 s and 121 MB for a million fixed gains.
+- An importer's `stet test`, `stet prove deps` and `stet release`, the last with tuple, Decimal, F32 and Duration gains.
+
+### For the owner to decide
+None of these breaks a rule, but each could hurt a user. The first review's list still stands.
+1. **Float rounding can spend far more for nothing.** Three items weigh 0.1, 0.2 and 0.3. Three candidates cover one each and cost 1, and a fourth covers them all and costs 100. A budget of 100 picks the fourth and spends 100, since its 0.6000000000000001 beats the others' 0.6. With weights of 1, 2 and 3, it spends 3. README.md says that totals are rounded, but not that this can decide what's spent.
+2. **A score that's kept outside the state is shared by both runs.** Take the sets {1, 2}, {3, 4, 5} and {6, 7, 8, 9, 10}, costs of 1, 3 and 5, and a budget of 6. With a Set as the state, the picks are 2:5 and 0:2. If `gain` and `add` keep that Set behind a port, as they would a database, the picks are 0:2 and 1:3, and the port is left holding all ten items. README.md says that `add` is called for picks that you don't get, but not that the answer can then be worse.
+3. **A target can be reached at far more than it need cost, or be missed.** Take a state that's the sum of the gains, and is enough at 10. Candidates 9/1, 100/1000 and 1/11 with a budget of 5,000 give 1:100 and spend 1,000, though 0 and 2 would do for 12. Candidates 7/6, 5/5 and 5/5 with a budget of 10 give just 0:7, though 1 and 2 would reach it. Both follow rule 17, and README.md promises no bound with a target.
