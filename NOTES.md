@@ -25,7 +25,7 @@ With a budget, rules 9 to 11 hold too, rules 5 and 8 hold within each run, and s
 14. Whatever my score does, I get no candidate twice, each gain is what that pick added, and the state holds just the returned picks, in order.
 15. With diminishing returns, and any cutoff a plain threshold, I get exactly what the two runs would give if they measured everything for each pick. If my score is also non-negative and never falls, and I give no cutoff or target, that's at least 40 percent of the best possible within the budget.
 16. The run by value takes free candidates first, highest gain first, and then the most gain per unit of cost. The run by gain takes the highest gain. A tie goes to the earlier candidate. Each run ends when nothing that's left fits, or its state is enough.
-17. I get the run whose state is enough, if just one's is. If both are, I get the one that spent less, and then the one that gained more. If neither is, I get the one that gained more, and then the one that spent less. If they still tie, I get the run by value.
+17. I get the run whose state is enough, if just one's is. If both are, I get the one that spent less, and then the one that gained more. If neither is, I get the one that gained more, and then the one that spent less. If they still tie, I get the run by value. But with float gains and neither state enough, I only get the run that spent more if its total beats the other's by more than a billionth of the other's. That goes for totals that are too large for a float too, and an infinite gain beats any finite total.
 18. A candidate that's measured at zero or less, or at a gain that my cutoff is true of, is dropped from that run, even if it's free. Picking goes on with the others.
 19. Whole numbers are compared and added up exactly. The type of a gain, a cost or the budget never limits another of them, or a total.
 20. Each cost is asked for at most once, and a negative cost or budget is refused before anything is measured. A candidate is never measured when it doesn't fit, and the runs share their measurements of the state that they start from.

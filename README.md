@@ -134,6 +134,8 @@ Both return a `BudgetSelection`, which has `picks` and `state` as a `Selection` 
 
 Whole numbers are compared and added up exactly, however large. Floats are divided and added as F64s, so the rounded quotient counts, and a total is rounded as the picks are added in order.
 
+**With float gains, the dearer run has to gain over a billionth more.** If neither state is enough, you only get the run that spent more if its total beats the other's by more than a billionth of the other's. Otherwise you get the cheaper run, so you don't pay extra for 0.6000000000000001 in place of 0.6. Totals that are too large for a float follow the same rule, and an infinite gain beats any finite total. Between runs that spent the same, any difference counts. Coarser rounding, as of F32 gains, can exceed a billionth, and can still decide which run you get.
+
 With diminishing returns, and any cutoff a plain threshold, you get exactly what the two runs would give if they measured everything for each pick. If the score is also non-negative and never falls, and there's no cutoff or target, that's at least 40 percent of the best possible within the budget (Tang and others, 2021).
 
 A candidate is never measured when it doesn't fit, and the runs share their measurements of `start`. After that, each is as lazy as `select`. A million candidates with fixed gains take about two seconds and 130 MB.
@@ -241,7 +243,7 @@ Most of these are tested on generated problems, against plain greedy selection, 
 - It works with other types, such as a state that can't be copied or a gain that's a tuple, and with functions that have side effects.
 
 Within a budget, against two runs that measure everything, a search of every choice or a log of the calls:
-- You get the better of the two runs, by the table above.
+- You get the better of the two runs, by the table above. With float gains and neither state enough, that's the dearer one just if it gains over a billionth more, however small or large the totals are.
 - The run by gain ranks by gain. The run by value puts free candidates first, highest gain first, and ranks the others by gain per cost, which is rounded for floats.
 - The picks reach 40 percent of the best possible, or after required ones, add 40 percent of the most that the others could.
 - Whatever the score does, the picks after the required ones are those of a call with nothing required, from that state, with the other candidates and the rest of the budget.

@@ -61,6 +61,9 @@ trait Arithmetic: Ordered + Plain {
   is_positive(self) -> Bool uses nothing
   per(self, cost: Divisor) -> Self.Rate uses nothing
   total(gains: [Self]) -> Self.Total uses nothing
+
+  // Whether `total` beats `other` by more than rounding could account for.
+  is_clearly_more(total: Self.Total, other: Self.Total) -> Bool uses nothing
 }
 
 // Whole numbers are worked out by hand, in digits of this base. Every Int is less than it.
@@ -100,6 +103,8 @@ pub i128 is Arithmetic {
 
     (high + low / base, low % base)
   }
+
+  fn is_clearly_more(total: (i128, i128), other: (i128, i128)) -> Bool { total > other }
 }
 
 // The digits are those of `gain / cost`, rounded down.
@@ -120,7 +125,16 @@ pub F64 is Arithmetic {
   // The sum, and then a scaled one that tells apart the sums that overflow.
   fn total(gains: [F64]) -> (F64, F64) {
     sum = gains.sum()
-    (sum, if sum.is_finite() { 0.0 } else { gains.sum(gain => gain / F64(base)) })
+    (sum, if sum.is_finite() { sum / F64(base) } else { gains.sum(gain => gain / F64(base)) })
+  }
+
+  // It has to be more by over a billionth of `other`. Near that line, neither the difference nor
+  // the product is rounded, as `other * 1.000000001` would be. Two infinite totals give a NaN, so
+  // neither is more.
+  fn is_clearly_more(total: (F64, F64), other: (F64, F64)) -> Bool {
+    are_finite = total.0.is_finite() and other.0.is_finite()
+    (sum, other_sum) = if are_finite { (total.0, other.0) } else { (total.1, other.1) }
+    (sum - other_sum) * 1e9 > other_sum
   }
 }
 
@@ -130,3 +144,7 @@ fn value_rank<Wide: Arithmetic>(gain: Wide, cost: Int) -> (Bool, Wide.Rate) {
 }
 
 fn total_of<Wide: Arithmetic>(gains: [Wide]) -> Wide.Total { Wide.total(gains) }
+
+fn is_clearly_more<Wide: Arithmetic>(total: Wide.Total, other: Wide.Total) -> Bool {
+  Wide.is_clearly_more(total, other)
+}

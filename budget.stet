@@ -24,7 +24,8 @@ NegativeCost is Shown {
 
 // Picks candidates whose costs add up to no more than `budget`. It makes one run that takes the
 // most gain per unit of cost, and one that takes the highest gain. It returns the one that gained
-// more, then the one that spent less, and then the first.
+// more, then the one that spent less, and then the first. With float gains, the one that spent more
+// is only returned if it gained over a billionth more.
 //
 // `cost` is asked once of each candidate, and may return any type of integer. `gain` and `add` are
 // as for `select`. A candidate is dropped from a run once it's measured at zero or less, or at a
@@ -412,9 +413,13 @@ fn is_better<State, Gain: Amount>(a: Run<State, Gain>, b: Run<State, Gain>, firs
   (a_spent, b_spent) = (a.selection.spent, b.selection.spent)
   a_total = total_of(a.selection.picks[first..].map(pick => pick.gain.widened()))
   b_total = total_of(b.selection.picks[first..].map(pick => pick.gain.widened()))
-  if a.is_enough {
-    (-a_spent, a_total) > (-b_spent, b_total)
+  if a_spent == b_spent { return a_total > b_total }
+  if a.is_enough { return a_spent < b_spent }
+
+  // The dearer run has to have gained something for the extra that it spent.
+  if a_spent > b_spent {
+    is_clearly_more<Gain.Wide>(a_total, b_total)
   } else {
-    (a_total, -a_spent) > (b_total, -b_spent)
+    not is_clearly_more<Gain.Wide>(b_total, a_total)
   }
 }

@@ -189,3 +189,8 @@ test "an infinite gain beats any finite total, and ties with another" {
   expect winner([infinite, infinite], 2, [infinite], 1) == :by_gain
   expect winner([infinite, 1.0], 2, [infinite, infinite], 3) == :by_value
 }
+
+test "rounding that's coarser than a billionth can still decide" {
+  (a, b, c) = (F32(0.1), F32(0.2), F32(0.3))
+  expect pick([(a, 1), (b, 1), (c, 1), (a + b + c, 100)], 100) == "[3] for 100"
+}
