@@ -10,7 +10,7 @@ part proofs/limits
 // what `add` made of a state, a claim has to copy it, which a user's type needn't allow.
 pub fn proved_select<Gain: Ordered + Plain, E>(
   candidates: [Int],
-  limit: Size,
+  limit: Int,
   start: Int,
   gain: fn(Int, Int) -> Gain fails E,
   add: fn(edit Int, Int) fails E,
@@ -19,7 +19,8 @@ pub fn proved_select<Gain: Ordered + Plain, E>(
   claim terminates
   claim never panics
   claim if succeeds { is_built_by(result, start, candidates, add) }
-  claim if always_answer(candidates, gain, add) { succeeds }
+  claim if limit < 0 { fails }
+  claim if limit >= 0 and always_answer(candidates, gain, add) { succeeds }
   claim if fails NotANumber { index } { can_gain_nan(index, candidates, gain) }
 
   select(candidates, limit, start, gain, add, cutoff)
@@ -27,7 +28,7 @@ pub fn proved_select<Gain: Ordered + Plain, E>(
 
 pub fn proved_select_until<Gain: Ordered + Plain, E>(
   candidates: [Int],
-  limit: Size,
+  limit: Int,
   start: Int,
   gain: fn(Int, Int) -> Gain fails E,
   add: fn(edit Int, Int) fails E,
@@ -37,7 +38,10 @@ pub fn proved_select_until<Gain: Ordered + Plain, E>(
   claim terminates
   claim never panics
   claim if succeeds { is_built_by(result, start, candidates, add) }
-  claim if always_answer(candidates, gain, add) and every state: Int { is_enough(state) succeeds } {
+  claim if limit < 0 { fails }
+  claim if limit >= 0
+      and always_answer(candidates, gain, add)
+      and every state: Int { is_enough(state) succeeds } {
     succeeds
   }
 
@@ -204,7 +208,7 @@ fn after_adding<E>(add: fn(edit Int, Int) fails E, state: Int, item: Int) -> Int
 // the claims proved for float gains too, whatever functions are passed.
 pub fn select_by_floats<E>(
   candidates: [Int],
-  limit: Size,
+  limit: Int,
   start: Int,
   gain: fn(Int, Int) -> F64 fails E,
   add: fn(edit Int, Int) fails E,

@@ -26,3 +26,24 @@ test "a negative limit is refused with a failure that can be caught" {
   expect (pick(-1) catch _ { "refused" }) == "refused"
   expect (pick_until(-1, 100) catch _ { "refused" }) == "refused"
 }
+
+fn never_measured(_total: Int, _n: Int) -> Int { panic("a candidate was measured") }
+fn never_added(edit _total: Int, _n: Int) { panic("a candidate was added") }
+fn never_asked(_total: Int) -> Bool { panic("`is_enough` was asked") }
+
+test "any limit gives that many of the picks, or is negative and refused before any call" (
+  drawn: Int,
+  target: u8,
+) {
+  limit = each(drawn, Int.min_value(), (1 << 56) + 1, Int.max_value())
+  if limit < 0 {
+    expect select(gains, limit, 0, never_measured, never_added) fails _
+    expect select_until(gains, limit, 0, never_measured, never_added, never_asked) fails _
+    return
+  }
+
+  all: List<Str> = ["1:70", "0:60", "2:2"]
+  needed = [0, 70, 130].count(total => total < target)
+  expect pick(limit) == all[..min(limit, 3)].join(" ")
+  expect pick_until(limit, target) == all[..min(limit, needed)].join(" ")
+}
