@@ -37,6 +37,10 @@ With required candidates, rules 13, 14, 19 and 20 cover all the picks, and rules
 23. Each required candidate is measured once, at its turn.
 24. A required index that's no candidate's is refused before anything is measured, and the failure names it.
 
+Of the limit itself:
+
+25. No limit makes a call panic. Any whole number that may be a budget may be a limit, and a negative one is refused before any of my functions is called.
+
 ## Other rules
 - A gain that is seen to rise is not an error, since rounding can cause that. The new measurement is used.
 - A negative cost is refused even if the starting state is already enough, so every cost is asked for first.

@@ -37,7 +37,7 @@ To limit what the picks cost, and not how many there are, see [Picking within a 
 | Parameter | What it is |
 |-|-|
 | `candidates` | A list of any type. Each is picked at most once. |
-| `limit` | The most picks to make. It may be 0, or more than there are candidates. It's a `Size`, so one that's negative or above 2^56, such as `Int.max_value()`, panics. |
+| `limit` | The most picks to make, as an Int. It may be 0, or more than there are candidates, so `Int.max_value()` means no limit. |
 | `start` | The starting state, of any type that holds no borrows. |
 | `gain(state, candidate)` | What the candidate would add to the score: an integer, a float or another plain ordered value. |
 | `add(edit state, candidate)` | Adds a pick to the state. |
@@ -46,7 +46,7 @@ To limit what the picks cost, and not how many there are, see [Picking within a 
 
 Both return a `Selection`. Its `picks` are in order, each with the candidate's `index` and its `gain`, and its `state` has all of them added.
 
-If one of your functions fails, the call fails in the same way. It fails with `NotANumber { index }` if a gain that it measures is NaN.
+If one of your functions fails, the call fails in the same way. It fails with `NotANumber { index }` if a gain that it measures is NaN, and with `NegativeLimit`, before any of your functions is called, if the limit is negative.
 
 ## Giving a cutoff
 A cutoff is a test of a gain, and can't fail or have side effects. With `gain => gain <= n`, no pick gains `n` or less. `n` can be of any type that compares with your gains, such as a `Size` or your own `Percent` with Int gains, and its range doesn't limit them.
@@ -120,7 +120,7 @@ in 9 words:
 | `is_enough(state)` | Stops a run once this is true. It's asked once of the state that the runs start from, and then after each of their picks. |
 | `required` | The indexes of candidates to pick first. See [Requiring candidates](#requiring-candidates). |
 
-Both return a `BudgetSelection`, which has `picks` and `state` as a `Selection` does, and the amount `spent`. They fail as the other calls do, in either run, and with `NegativeBudget`, `NegativeCost { index }` or a `BadRequirement` before anything is measured.
+Both return a `BudgetSelection`, which has `picks` and `state` as a `Selection` does, and the amount `spent`. They pass on your functions' failures and refuse a NaN as the other calls do, in either run. They also fail with `NegativeBudget`, `NegativeCost { index }` or a `BadRequirement` before anything is measured.
 
 **There are two runs** from `start`, so `add` is also called for picks that you don't get. Each run picks from the candidates that fit in what's left of the budget, until there are none. It drops a candidate that's measured at a gain of zero or less, even a free one. A tie goes to the earlier candidate.
 - The run *by value* takes the most gain per unit of cost. Free candidates come first, highest gain first.
@@ -189,8 +189,9 @@ All the proofs assume that your functions have no side effects. They take the ca
 These are proved of `select` and `select_until`, with Int and F64 gains.
 
 Of every call:
-- It ends, and doesn't panic, as long as your functions do the same and memory lasts.
-- It succeeds if your functions never fail and no gain is ever NaN. A `NotANumber` names a candidate whose gain is NaN in some state.
+- Whatever the limit, it ends and doesn't panic, as long as your functions do the same and memory lasts.
+- It fails with `NegativeLimit` if the limit is negative.
+- Otherwise it succeeds if your functions never fail and no gain is ever NaN. A `NotANumber` names a candidate whose gain is NaN in some state.
 
 Of a call that succeeds:
 - No candidate is picked twice, and the limit is never passed. Without a cutoff, there are only fewer picks if the candidates run out or `is_enough` says so.
@@ -240,6 +241,7 @@ Most of these are tested on generated problems, against plain greedy selection, 
 - Any test stops it exactly when it's first true of the highest gain on record.
 - A failure of `gain`, `add` or `is_enough` is passed on, and none of them is called after it.
 - A gain that's measured as NaN is refused.
+- A negative limit is refused before any of your functions is called.
 - It works with other types, such as a state that can't be copied or a gain that's a tuple, and with functions that have side effects.
 
 Within a budget, against two runs that measure everything, a search of every choice or a log of the calls:

@@ -25,6 +25,12 @@ pub data Selection<State, Gain> {
   history: ProofOnly<List<Snapshot<State>>>,
 }
 
+pub data NegativeLimit {}
+
+NegativeLimit is Shown {
+  fn text(self) -> Text { "the limit is negative" }
+}
+
 // The gain of the candidate at `index` was NaN, so there's no telling which candidate is best.
 pub data NotANumber { index: Size }
 
@@ -36,7 +42,8 @@ NotANumber is Shown {
 pub fn no_cutoff<Gain>(_gain: Gain) -> Bool { false }
 
 // Picks up to `limit` candidates, each time the one that gains most, or the earliest of those that
-// tie. `gain` measures what a candidate would add to a state, and `add` adds it.
+// tie. `gain` measures what a candidate would add to a state, and `add` adds it. A negative limit
+// is refused before either is called.
 //
 // A candidate's gain must never rise as others are added, since an earlier gain is trusted as an
 // upper bound. A failure of `gain` or `add` ends the selection, and is passed on.
@@ -48,12 +55,12 @@ pub fn no_cutoff<Gain>(_gain: Gain) -> Bool { false }
 // narrower type than the gains.
 pub fn select<Item, State: Owned, Gain: Ordered + Plain, E>(
   candidates: [Item],
-  limit: Size,
+  limit: Int,
   take start: State,
   gain: fn(State, Item) -> Gain fails E,
   add: fn(edit State, Item) fails E,
   cutoff: pure fn(Gain) -> Bool uses nothing = no_cutoff,
-) -> Selection<State, Gain> fails NotANumber | E {
+) -> Selection<State, Gain> fails NegativeLimit | NotANumber | E {
   claim if succeeds {
     result.runs_from(old start) and result.has_true_gains(candidates, gain)
   }
@@ -80,13 +87,13 @@ pub fn select<Item, State: Owned, Gain: Ordered + Plain, E>(
 // `is_enough` is asked before anything is measured for each pick, including the first.
 pub fn select_until<Item, State: Owned, Gain: Ordered + Plain, E>(
   candidates: [Item],
-  limit: Size,
+  limit: Int,
   take start: State,
   gain: fn(State, Item) -> Gain fails E,
   add: fn(edit State, Item) fails E,
   is_enough: fn(State) -> Bool fails E,
   cutoff: pure fn(Gain) -> Bool uses nothing = no_cutoff,
-) -> Selection<State, Gain> fails NotANumber | E {
+) -> Selection<State, Gain> fails NegativeLimit | NotANumber | E {
   claim if succeeds {
     result.runs_from(old start) and result.has_true_gains(candidates, gain)
   }
@@ -113,6 +120,8 @@ pub fn select_until<Item, State: Owned, Gain: Ordered + Plain, E>(
       or is_enough(result.state) returns true
       or result.left_nothing_above(cutoff, candidates, gain)
   }
+
+  if limit < 0 { fail NegativeLimit {} }
 
   var selection = Selection<State, Gain> {
     picks: [],

@@ -1,7 +1,7 @@
 // This file is only here for its proofs, and the package's users can't import it.
 import ./lazygreedy {
-  Amount, BadRequirement, BudgetSelection, NegativeBudget, NegativeCost, NotANumber, Selection,
-  select, select_until, select_within_until,
+  Amount, BadRequirement, BudgetSelection, NegativeBudget, NegativeCost, NegativeLimit, NotANumber,
+  Selection, select, select_until, select_within_until,
 }
 
 part proofs/limits
@@ -15,11 +15,11 @@ pub fn proved_select<Gain: Ordered + Plain, E>(
   gain: fn(Int, Int) -> Gain fails E,
   add: fn(edit Int, Int) fails E,
   cutoff: pure fn(Gain) -> Bool uses nothing,
-) -> Selection<Int, Gain> fails NotANumber | E {
+) -> Selection<Int, Gain> fails NegativeLimit | NotANumber | E {
   claim terminates
   claim never panics
   claim if succeeds { is_built_by(result, start, candidates, add) }
-  claim if limit < 0 { fails }
+  claim (fails NegativeLimit {}) == (limit < 0)
   claim if limit >= 0 and always_answer(candidates, gain, add) { succeeds }
   claim if fails NotANumber { index } { can_gain_nan(index, candidates, gain) }
 
@@ -34,11 +34,11 @@ pub fn proved_select_until<Gain: Ordered + Plain, E>(
   add: fn(edit Int, Int) fails E,
   is_enough: fn(Int) -> Bool fails E,
   cutoff: pure fn(Gain) -> Bool uses nothing,
-) -> Selection<Int, Gain> fails NotANumber | E {
+) -> Selection<Int, Gain> fails NegativeLimit | NotANumber | E {
   claim terminates
   claim never panics
   claim if succeeds { is_built_by(result, start, candidates, add) }
-  claim if limit < 0 { fails }
+  claim (fails NegativeLimit {}) == (limit < 0)
   claim if limit >= 0
       and always_answer(candidates, gain, add)
       and every state: Int { is_enough(state) succeeds } {
@@ -54,12 +54,12 @@ pub fn proved_select_until<Gain: Ordered + Plain, E>(
 // for a call that gives no cutoff.
 pub fn select_above<Gain: Ordered + Plain, E>(
   candidates: [Int],
-  limit: Size,
+  limit: Int,
   start: Int,
   gain: fn(Int, Int) -> Gain fails E,
   add: fn(edit Int, Int) fails E,
   threshold: Gain?,
-) -> Selection<Int, Gain> fails NotANumber | E {
+) -> Selection<Int, Gain> fails NegativeLimit | NotANumber | E {
   require threshold == threshold
 
   claim if succeeds { gains_more_than(result, threshold) }
@@ -74,13 +74,13 @@ pub fn select_above<Gain: Ordered + Plain, E>(
 
 pub fn select_until_above<Gain: Ordered + Plain, E>(
   candidates: [Int],
-  limit: Size,
+  limit: Int,
   start: Int,
   gain: fn(Int, Int) -> Gain fails E,
   add: fn(edit Int, Int) fails E,
   is_enough: fn(Int) -> Bool fails E,
   threshold: Gain?,
-) -> Selection<Int, Gain> fails NotANumber | E {
+) -> Selection<Int, Gain> fails NegativeLimit | NotANumber | E {
   require threshold == threshold
 
   claim if succeeds { gains_more_than(result, threshold) }
@@ -101,8 +101,8 @@ pub fn select_until_above<Gain: Ordered + Plain, E>(
 // This holds for any score, with or without diminishing returns.
 pub proof fn higher_limit_extends_the_list<Gain: Ordered + Plain, E>(
   candidates: [Int],
-  limit: Size,
-  higher: Size,
+  limit: Int,
+  higher: Int,
   start: Int,
   gain: fn(Int, Int) -> Gain fails E,
   add: fn(edit Int, Int) fails E,
@@ -215,7 +215,7 @@ pub fn select_by_floats<E>(
   is_enough: fn(Int) -> Bool fails E,
   cutoff: pure fn(F64) -> Bool uses nothing,
   threshold: F64?,
-) fails NotANumber | E {
+) fails NegativeLimit | NotANumber | E {
   _ = proved_select(candidates, limit, start, gain, add, cutoff)
   _ = proved_select_until(candidates, limit, start, gain, add, is_enough, cutoff)
   _ = select_above(candidates, limit, start, gain, add, threshold)
@@ -225,8 +225,8 @@ pub fn select_by_floats<E>(
 // A call in `select_by_floats` wouldn't have the lemma proved for floats, so they get a claim.
 pub proof fn higher_limit_extends_the_list_by_floats<E>(
   candidates: [Int],
-  limit: Size,
-  higher: Size,
+  limit: Int,
+  higher: Int,
   start: Int,
   gain: fn(Int, Int) -> F64 fails E,
   add: fn(edit Int, Int) fails E,

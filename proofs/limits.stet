@@ -5,16 +5,16 @@ part of proved
 // After the same number of rounds, two calls that differ in their limit are in the same position.
 proof fn rounds_ignore_the_limit<Gain: Ordered + Plain, E>(
   candidates: [Int],
-  limit: Size,
-  higher: Size,
+  limit: Int,
+  higher: Int,
   start: Int,
   gain: fn(Int, Int) -> Gain fails E,
   add: fn(edit Int, Int) fails E,
   is_enough: fn(Int) -> Bool fails E,
   cutoff: pure fn(Gain) -> Bool uses nothing,
-  rounds: Size,
+  rounds: Int,
 ) {
-  require rounds <= limit <= higher
+  require 0 <= rounds <= limit <= higher
   require select_until<Int, Int, Gain, E>.given(
     candidates, limit, start, gain, add, is_enough, cutoff,
   ).reaches(rounds)
@@ -51,15 +51,15 @@ proof fn rounds_ignore_the_limit<Gain: Ordered + Plain, E>(
 // The picks of the first rounds are the first of those that are returned.
 proof fn picks_are_kept<Gain: Ordered + Plain, E>(
   candidates: [Int],
-  limit: Size,
+  limit: Int,
   start: Int,
   gain: fn(Int, Int) -> Gain fails E,
   add: fn(edit Int, Int) fails E,
   is_enough: fn(Int) -> Bool fails E,
   cutoff: pure fn(Gain) -> Bool uses nothing,
-  rounds: Size,
+  rounds: Int,
 ) {
-  require rounds <= limit
+  require 0 <= rounds <= limit
   require select_until<Int, Int, Gain, E>.given(
     candidates, limit, start, gain, add, is_enough, cutoff,
   ).reaches(rounds)
