@@ -38,7 +38,7 @@ To limit what the picks cost, and not how many there are, see [Picking within a 
 |-|-|
 | `candidates` | A list of any type. Each is picked at most once. |
 | `limit` | The most picks to make, as an Int. It may be 0, or more than there are candidates, so `Int.max_value()` means no limit. |
-| `start` | The starting state, of any type that holds no borrows. |
+| `start` | The starting state, of any type that holds no borrows. A narrow type [limits the state](#choosing-the-states-type). |
 | `gain(state, candidate)` | What the candidate would add to the score: an integer, a float or another plain ordered value. |
 | `add(edit state, candidate)` | Adds a pick to the state. |
 | `cutoff(gain)` | Whether a gain is too little. Stops once no candidate gains enough. Without one, it goes on picking even at a gain of zero or less. |
@@ -62,6 +62,31 @@ No gain is `<=` NaN, so a setting that's NaN cuts nothing off.
 **Any test follows one rule:** picking stops as soon as it's true of the highest gain on record among the remaining candidates, which may have been measured before the last pick. So a test such as `gain => gain == 2` ends the selection, and doesn't skip a candidate.
 
 **Don't give the test's parameter a narrower type than your gains.** Stet takes the gains' type from a test that declares one, such as `(gain: Percent) => …` or a named `fn is_low(gain: Percent)`, and the call then panics at the first gain outside that range. So does a test that passes the gain on to such a function, or to a generic one that takes the gain and the setting as one type. The forms in the table are safe, and so is a named test that takes the type of your gains.
+
+## Choosing the state's type
+**A starting value of a narrow type limits the state.** If your functions are written in the call with no types declared, Stet takes the state's type from `start`. So if that's a `Percent`, the state is one too, and your `add` panics when it passes 100. That goes for all the calls, and for a narrow value inside a tuple. The package can't widen it for you, so pass `Int(start)`:
+
+```stet
+import local/lazygreedy
+
+type Percent = Int where 0 <= it <= 100
+
+fn main() {
+  start: Percent = 5
+  selection =
+    lazygreedy.select([70, 60, 2], 3, Int(start), (_, n) => n, (edit total, n) => total += n)
+  for pick in selection.picks { Console.print("+{pick.gain} from candidate {pick.index}") }
+  Console.print("{selection.state} in all")
+}
+```
+```text
++70 from candidate 0
++60 from candidate 1
++2 from candidate 2
+137 in all
+```
+
+It also works to declare the state as an Int, in a named function or as in `(edit total: Int, n: Int) => total += n`.
 
 ## What your score has to do
 It has to have diminishing returns: a candidate's gain never rises as others are added. Then you get exactly what plain greedy selection would pick, with ties going to the earlier candidate. If the score is also non-negative and never falls, the picks reach at least 63 percent of the best that's possible within the limit, unless you stop early.
@@ -242,6 +267,7 @@ Most of these are tested on generated problems, against plain greedy selection, 
 - A failure of `gain`, `add` or `is_enough` is passed on, and none of them is called after it.
 - A gain that's measured as NaN is refused.
 - A negative limit is refused before any of your functions is called.
+- A starting value of a narrow type doesn't limit the state if it's passed as `Int(start)`, or your functions declare an Int.
 - It works with other types, such as a state that can't be copied or a gain that's a tuple, and with functions that have side effects.
 
 Within a budget, against two runs that measure everything, a search of every choice or a log of the calls:

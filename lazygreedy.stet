@@ -53,6 +53,9 @@ pub fn no_cutoff<Gain>(_gain: Gain) -> Bool { false }
 // latest gains. The cutoff is a test, and not a number, so that `Gain` isn't inferred from the type
 // of a setting. It is inferred from a test that declares its parameter's type, so don't give that a
 // narrower type than the gains.
+//
+// If the functions don't declare `State`, it's the type of `start`, with any range that this has.
+// So pass `Int(start)` for a number of a narrow type that the state may outgrow.
 pub fn select<Item, State: Owned, Gain: Ordered + Plain, E>(
   candidates: [Item],
   limit: Int,

@@ -21,7 +21,7 @@ if grep terminate add.log; then
   exit 1
 fi
 
-for example in 1 2 3; do
+for example in $(seq "$(grep -c '^```stet$' "$package/README.md")"); do
   readme_block stet $example > src/main.stet
   readme_block text $example > expected.txt
   stet run src/main.stet > printed.txt
