@@ -142,7 +142,7 @@ in 9 words:
 | `start` | As above, but it has to be of a type that can be copied. |
 | `gain(state, candidate)` | As above, but an integer or a float. For a distinct type of your own, write a line such as `Cents is lazygreedy.Amount { fn widened(self) -> i128 { Int(self) } }`. |
 | `cutoff(gain)` | Whether a gain is too little. It tests the gain, and never the gain per cost. It's written as above, but only drops the candidate that it's true of, and picking goes on with the others. |
-| `is_enough(state)` | Stops a run once this is true. It's asked once of the state that the runs start from, and then after each of their picks. |
+| `is_enough(state)` | Stops a run once this is true. It's asked once of the state that the runs start from, and then after each of their picks. See [Reaching a target](#reaching-a-target). |
 | `required` | The indexes of candidates to pick first. See [Requiring candidates](#requiring-candidates). |
 
 Both return a `BudgetSelection`, which has `picks` and `state` as a `Selection` does, and the amount `spent`. They pass on your functions' failures and refuse a NaN as the other calls do, in either run. They also fail with `NegativeBudget`, `NegativeCost { index }` or a `BadRequirement` before anything is measured.
@@ -164,6 +164,44 @@ Whole numbers are compared and added up exactly, however large. Floats are divid
 With diminishing returns, and any cutoff a plain threshold, you get exactly what the two runs would give if they measured everything for each pick. If the score is also non-negative and never falls, and there's no cutoff or target, that's at least 40 percent of the best possible within the budget (Tang and others, 2021).
 
 A candidate is never measured when it doesn't fit, and the runs share their measurements of `start`. After that, each is as lazy as `select`. A million candidates with fixed gains take about two seconds and 130 MB.
+
+### Reaching a target
+**A target may be reached at more than the least cost, or be missed though the budget could reach it.** The package can't see how far off your target is, so it values a gain in full, even when little of it is needed.
+
+It helps to count a gain only up to what's still needed. With `item.gain` as the gain, this program would take candidate 1 and spend 1,000:
+
+```stet
+import local/lazygreedy
+
+const target = 10
+
+data Item { gain: Int, cost: Int }
+
+fn needed_gain(total: Int, item: Item) -> Int { min(item.gain, max(target - total, 0)) }
+
+fn main() {
+  items = [Item { gain: 9, cost: 1 }, Item { gain: 100, cost: 1000 }, Item { gain: 1, cost: 11 }]
+  selection = lazygreedy.select_within_until(
+    items,
+    5000,
+    item => item.cost,
+    0,
+    needed_gain,
+    (edit total, item) => total += item.gain,
+    total => total >= target,
+  )
+
+  for pick in selection.picks { Console.print("+{pick.gain} from candidate {pick.index}") }
+  Console.print("{selection.spent} spent")
+}
+```
+```text
++9 from candidate 0
++1 from candidate 2
+12 spent
+```
+
+The picks then report the gains as you counted them, and those are what a cutoff tests. **It's still no guarantee.** With gains of 7, 5 and 5 that cost 6, 5 and 5, a budget of 10 buys just the first, either way, though the other two would reach 10.
 
 ### Requiring candidates
 List them by index in `required`. This summary has to open with its headline:

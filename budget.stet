@@ -106,6 +106,9 @@ pub fn select_within<Item, State: Owned + Copy, Gain: Amount, E>(
 // gets there beats one that doesn't. If both do, it returns the one that spent less, then the one
 // that gained more, and then the first. The required candidates are picked even if the state is
 // already enough, and if it's enough after them, nothing else is measured.
+//
+// It may reach a target at more than the least cost, or miss one that the budget could reach. It
+// helps if `gain` only counts what's still needed.
 pub fn select_within_until<Item, State: Owned + Copy, Gain: Amount, E>(
   candidates: [Item],
   budget: Int,

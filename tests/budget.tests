@@ -210,6 +210,32 @@ test "if neither is enough, it's the one that gained more" {
   expect pick_until([(20, 10), (6, 2), (5, 2)], 10, 21) == "[0:20] for 10"
 }
 
+fn pick_needed(items: [(Int, Int)], budget: Int, target: Int) -> Text {
+  summary(
+    select_within_until(
+      items,
+      budget,
+      cost_of,
+      0,
+      (total, item) => min(item.0, target - total),
+      add,
+      total => total >= target,
+    )
+  )
+}
+
+test "a target can cost less if a gain only counts up to what's still needed" {
+  items = [(9, 1), (100, 1000), (1, 11)]
+  expect pick_until(items, 5000, 10) == "[1:100] for 1000"
+  expect pick_needed(items, 5000, 10) == "[0:9 2:1] for 12"
+}
+
+test "a target that the budget could reach can be missed either way" {
+  items = [(7, 6), (5, 5), (5, 5)]
+  expect pick_until(items, 10, 10) == "[0:7] for 6"
+  expect pick_needed(items, 10, 10) == "[0:7] for 6"
+}
+
 test "if the starting state is enough, nothing is measured, but a negative cost is refused" {
   items = [(20, 10), (6, 2), (5, 2)]
   selection = select_within_until(items, 20, cost_of, 0, never_measured, add, total => total >= 0)
