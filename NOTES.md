@@ -41,6 +41,10 @@ Of the limit itself:
 
 25. No limit makes a call panic. Any whole number that may be a budget may be a limit, and a negative one is refused before any of my functions is called.
 
+Of my own functions, which the package can't check:
+
+26. Within a budget, everything that adding a pick changes and a gain depends on has to be in the state. What the rules above say of gains and of the better run relies on that. Calls with a limit have no such rule.
+
 ## Other rules
 - A gain that is seen to rise is not an error, since rounding can cause that. The new measurement is used.
 - A negative cost is refused even if the starting state is already enough, so every cost is asked for first.

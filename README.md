@@ -139,7 +139,7 @@ in 9 words:
 |-|-|
 | `budget` | The most to spend, as an Int that's 0 or more. It may be spent exactly. |
 | `cost(candidate)` | Its fixed cost, 0 or more, as any type of integer. It's asked once of each candidate, before anything else. |
-| `start` | As above, but it has to be of a type that can be copied. |
+| `start` | As above, but it has to be of a type that can be copied, and to [hold all that a pick changes of the score](#keeping-the-score-in-the-state). |
 | `gain(state, candidate)` | As above, but an integer or a float. For a distinct type of your own, write a line such as `Cents is lazygreedy.Amount { fn widened(self) -> i128 { Int(self) } }`. |
 | `cutoff(gain)` | Whether a gain is too little. It tests the gain, and never the gain per cost. It's written as above, but only drops the candidate that it's true of, and picking goes on with the others. |
 | `is_enough(state)` | Stops a run once this is true. It's asked once of the state that the runs start from, and then after each of their picks. See [Reaching a target](#reaching-a-target). |
@@ -164,6 +164,13 @@ Whole numbers are compared and added up exactly, however large. Floats are divid
 With diminishing returns, and any cutoff a plain threshold, you get exactly what the two runs would give if they measured everything for each pick. If the score is also non-negative and never falls, and there's no cutoff or target, that's at least 40 percent of the best possible within the budget (Tang and others, 2021).
 
 A candidate is never measured when it doesn't fit, and the runs share their measurements of `start`. After that, each is as lazy as `select`. A million candidates with fixed gains take about two seconds and 130 MB.
+
+### Keeping the score in the state
+**Within a budget, everything that adding a pick changes and a gain depends on has to be in the state.** So does whatever `is_enough` reads of those changes. Each run gets its own copy of the state, but anything outside it, such as a database or a store behind a port, is shared by both.
+
+The package can't detect a score that's kept outside. The second run then sees the first one's picks as already added, so you can get a worse answer or wrong gains, with no warning. Your store is also left holding the picks of both runs, including those that you don't get. So read what you need into `start`, and write to your store afterward, from the picks that are returned.
+
+Calls with a limit have no such rule, since they make one run, and only add the picks that you get.
 
 ### Reaching a target
 **A target may be reached at more than the least cost, or be missed though the budget could reach it.** The package can't see how far off your target is, so it values a gain in full, even when little of it is needed.

@@ -31,6 +31,10 @@ NegativeCost is Shown {
 // as for `select`. A candidate is dropped from a run once it's measured at zero or less, or at a
 // gain that `cutoff` is true of, and picking goes on with the others.
 //
+// Everything that `add` changes and a gain depends on has to be in the state. Only that is copied
+// for each run, so a score that's kept elsewhere gets both runs' picks, and may give a worse
+// answer.
+//
 // The candidates whose indexes are in `required` are picked first, in that order, whatever they
 // gain. Both runs go on from there, and are compared by their own picks. Before anything is
 // measured, it fails if an index is no candidate's or is repeated, or if they don't all fit.
