@@ -1,8 +1,5 @@
 # Notes
 
-## Open questions
-- **Is it right to refuse required candidates that cost more than the budget, or one that's required twice?** The ticket doesn't say. Picking them as listed would break rule 13 or 14, and leaving one out would break rule 21. So both are refused before anything is measured, with the `BadRequirement` cases `:over_budget(index)`, which names the first that doesn't fit, and `:repeated(index)`.
-
 ## Rules that must always hold
 With a limit on the number of picks:
 
@@ -35,7 +32,7 @@ With required candidates, rules 13, 14, 19 and 20 cover all the picks, and rules
 21. Any selection that I get begins with my required candidates, in my order, each with the gain that it really added. That's so at a gain of zero or less, at one that my cutoff is true of, and when the state is already enough.
 22. The picks after them are just those that I'd get with nothing required, from that state, with the other candidates and the rest of the budget. So the runs are compared by their own picks, and the 40 percent is a share of the most that the others could add.
 23. Each required candidate is measured once, at its turn.
-24. A required index that's no candidate's is refused before anything is measured, and the failure names it.
+24. A required index that's no candidate's or is repeated is refused before anything is measured, and the failure names it. So are required candidates that cost more than the budget, and the failure names the first that doesn't fit.
 
 Of the limit itself:
 
