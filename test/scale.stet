@@ -2,12 +2,12 @@
 import lazygreedy
 
 // Gains never change, so each pick after the first takes one measurement.
-fn best_case(count: Size) {
+fn best_case(count: Size, limit: Int) {
   gains = List.filled_by(count, index => index * 7919 % 1000)
   var measurements = 0
   picks = lazygreedy.select(
     gains,
-    count,
+    limit,
     (),
     (_, gain) => {
       measurements += 1
@@ -44,8 +44,9 @@ fn worst_case(count: Size) {
 
 fn main() {
   start = Clock.monotonic()
-  best_case(1_000_000)
+  best_case(1_000_000, 1_000_000)
   middle = Clock.monotonic()
   worst_case(3_000)
   Console.print("best case: {middle - start}, worst case: {Clock.monotonic() - middle}")
+  best_case(1_000_000, Int.max_value())
 }
