@@ -166,7 +166,7 @@ With diminishing returns, and any cutoff a plain threshold, you get exactly what
 A candidate is never measured when it doesn't fit, and the runs share their measurements of `start`. After that, each is as lazy as `select`. A million candidates with fixed gains take about two seconds and 130 MB.
 
 ### Keeping the score in the state
-**Within a budget, everything that adding a pick changes and a gain depends on has to be in the state.** So does whatever `is_enough` reads of those changes. Each run gets its own copy of the state, but anything outside it, such as a database or a store behind a port, is shared by both.
+**Within a budget, everything that adding a pick changes and a gain depends on has to be in the state.** The same goes for the changes that `is_enough` depends on. Each run gets its own copy of the state, but anything outside it, such as a database or a store behind a port, is shared by both.
 
 The package can't detect a score that's kept outside. The second run then sees the first one's picks as already added, so you can get a worse answer or wrong gains, with no warning. Your store is also left holding the picks of both runs, including those that you don't get. So read what you need into `start`, and write to your store afterward, from the picks that are returned.
 
