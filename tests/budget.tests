@@ -1,24 +1,9 @@
 // Examples of picking within a budget. Unless a test says otherwise, a candidate is a fixed gain
 // and a cost, and the state is the sum of the gains.
 import lazygreedy {
-  Amount, BudgetSelection, NegativeBudget, NegativeCost, NotANumber, select_within,
-  select_within_until,
+  Amount, NegativeBudget, NegativeCost, NotANumber, select_within, select_within_until,
 }
-
-// Lists the picks as index:gain, and then what was spent.
-fn summary<State, Gain: Shown>(selection: BudgetSelection<State, Gain>) -> Text {
-  picks = selection.picks.map(pick => "{pick.index}:{pick.gain}")
-  "[{picks.join(" ")}] for {selection.spent}"
-}
-
-fn cost_of(item: (Int, Int)) -> Int { item.1 }
-fn gain_of(_total: Int, item: (Int, Int)) -> Int { item.0 }
-fn add(edit total: Int, item: (Int, Int)) { total += item.0 }
-
-// Picks by fixed gains of any type, with no state.
-fn pick<Gain: Amount + Shown>(items: [(Gain, Int)], budget: Int) -> Text {
-  summary(select_within(items, budget, item => item.1, (), (_, item) => item.0, (edit _, _) => {}))
-}
+import ./helpers { add, cost_of, gain_of, never_measured, pick, summary }
 
 test "it takes the most gain per cost, and never measures what doesn't fit" {
   var measured = List<Int>()
@@ -163,8 +148,6 @@ test "a NaN is refused in either run, even the one that would lose" {
     (edit added, item) => added.push(item.0),
   ) fails NotANumber { index } and index == 1 - after
 }
-
-fn never_measured(_total: Int, _item: (Int, Int)) -> Int { panic("a candidate was measured") }
 
 test "a negative budget or cost is refused before anything is measured" {
   expect select_within([(1, 0)], -1, cost_of, 0, never_measured, add) fails NegativeBudget {}

@@ -1,26 +1,19 @@
 // Checks limits that are huge or negative. A candidate is a fixed gain, and the state is their sum.
-import lazygreedy { NegativeLimit, Selection, select, select_until }
+import lazygreedy { NegativeLimit, select, select_until }
+import ./helpers { add_own, listed, never_added, never_measured, own_gain }
 
 const gains = [60, 70, 2]
 
-fn own_gain(_total: Int, n: Int) -> Int { n }
-fn add(edit total: Int, n: Int) { total += n }
-
-// Lists the picks as index:gain.
-fn summary(selection: Selection<Int, Int>) -> Text {
-  selection.picks.map(pick => "{pick.index}:{pick.gain}").join(" ")
-}
-
-fn pick(limit: Int) -> Text { summary(select(gains, limit, 0, own_gain, add)) }
+fn pick(limit: Int) -> Text { listed(select(gains, limit, 0, own_gain, add_own).picks) }
 
 fn pick_until(limit: Int, target: Int) -> Text {
-  summary(select_until(gains, limit, 0, own_gain, add, total => total >= target))
+  listed(select_until(gains, limit, 0, own_gain, add_own, total => total >= target).picks)
 }
 
 test "the largest Int works as no limit" {
-  expect summary(select(gains, 9223372036854775807, 0, own_gain, add)) == "1:70 0:60 2:2"
-  expect pick(Int.max_value()) == "1:70 0:60 2:2"
-  expect pick_until(Int.max_value(), 100) == "1:70 0:60"
+  expect listed(select(gains, 9223372036854775807, 0, own_gain, add_own).picks) == "[1:70 0:60 2:2]"
+  expect pick(Int.max_value()) == "[1:70 0:60 2:2]"
+  expect pick_until(Int.max_value(), 100) == "[1:70 0:60]"
 }
 
 test "a negative limit is refused with a failure that can be caught" {
@@ -29,8 +22,6 @@ test "a negative limit is refused with a failure that can be caught" {
   expect "{NegativeLimit {}}" == "the limit is negative"
 }
 
-fn never_measured(_total: Int, _n: Int) -> Int { panic("a candidate was measured") }
-fn never_added(edit _total: Int, _n: Int) { panic("a candidate was added") }
 fn never_asked(_total: Int) -> Bool { panic("`is_enough` was asked") }
 
 test "any limit gives that many of the picks, or is negative and refused before any call" (
@@ -53,13 +44,13 @@ test "any limit gives that many of the picks, or is negative and refused before 
 
   all: List<Str> = ["1:70", "0:60", "2:2"]
   needed = [0, 70, 130].count(total => total < target)
-  expect pick(limit) == all[..min(limit, 3)].join(" ")
-  expect pick_until(limit, target) == all[..min(limit, needed)].join(" ")
+  expect pick(limit) == "[{all[..min(limit, 3)].join(" ")}]"
+  expect pick_until(limit, target) == "[{all[..min(limit, needed)].join(" ")}]"
 }
 
 test "a limit may be of any type that a budget may, and may work out below that type's range" {
   (wanted, had) = (u8(2), u8(3))
-  expect summary(select(gains, wanted, 0, own_gain, add)) == "1:70 0:60"
-  expect select(gains, wanted - had, 0, own_gain, add) fails NegativeLimit {}
-  expect select(gains, gains.size - 4, 0, own_gain, add) fails NegativeLimit {}
+  expect listed(select(gains, wanted, 0, own_gain, add_own).picks) == "[1:70 0:60]"
+  expect select(gains, wanted - had, 0, own_gain, add_own) fails NegativeLimit {}
+  expect select(gains, gains.size - 4, 0, own_gain, add_own) fails NegativeLimit {}
 }

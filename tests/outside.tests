@@ -1,6 +1,7 @@
 // Checks what README.md says of a score that's kept outside the state. A candidate is a set of
 // items and a cost, and gains the number of its items that aren't yet covered.
-import lazygreedy { Pick, select, select_within }
+import lazygreedy { select, select_within }
+import ./helpers { listed }
 
 data Cover { items: List<Int>, cost: Int }
 
@@ -11,9 +12,6 @@ const covers: List<Cover> = [
 ]
 
 fn cost_of(cover: Cover) -> Int { cover.cost }
-
-// Lists the picks as index:gain.
-fn summary(picks: [Pick<Int>]) -> Text { picks.map(pick => "{pick.index}:{pick.gain}").join(" ") }
 
 port Store {
   has(item: Int) -> Bool
@@ -45,16 +43,16 @@ test "within a budget, the runs are kept apart if the score is in the state" {
     (edit covered, cover) => covered.extend(cover.items),
   )
 
-  expect summary(selection.picks) == "2:5 0:2"
+  expect listed(selection.picks) == "[2:5 0:2]"
 }
 
 test "within a budget, a score outside the state gets both runs' picks, and a worse answer" {
-  expect summary(select_within(covers, 6, cost_of, (), new_to_store, add_to_store).picks)
-    == "0:2 1:3"
+  expect listed(select_within(covers, 6, cost_of, (), new_to_store, add_to_store).picks)
+    == "[0:2 1:3]"
   expect Store.covered.size == 10
 }
 
 test "with a limit, a score outside the state gets just the picks that are returned" {
-  expect summary(select(covers, 2, (), new_to_store, add_to_store).picks) == "2:5 1:3"
+  expect listed(select(covers, 2, (), new_to_store, add_to_store).picks) == "[2:5 1:3]"
   expect Store.covered == Set.of([3, 4, 5, 6, 7, 8, 9, 10])
 }

@@ -1,23 +1,9 @@
 // Examples of required candidates. Unless a test says otherwise, a candidate is a fixed gain and a
 // cost, and the state is the sum of the gains.
 import lazygreedy {
-  BadRequirement, BudgetSelection, NegativeBudget, NegativeCost, NotANumber, select_within,
-  select_within_until,
+  BadRequirement, NegativeBudget, NegativeCost, NotANumber, select_within, select_within_until,
 }
-
-// Lists the picks as index:gain, and then what was spent.
-fn summary<State, Gain: Shown>(selection: BudgetSelection<State, Gain>) -> Text {
-  picks = selection.picks.map(pick => "{pick.index}:{pick.gain}")
-  "[{picks.join(" ")}] for {selection.spent}"
-}
-
-fn cost_of(item: (Int, Int)) -> Int { item.1 }
-fn gain_of(_total: Int, item: (Int, Int)) -> Int { item.0 }
-fn add(edit total: Int, item: (Int, Int)) { total += item.0 }
-
-fn pick(items: [(Int, Int)], budget: Int, required: [Int]) -> Text {
-  summary(select_within(items, budget, cost_of, 0, gain_of, add, required: required))
-}
+import ./helpers { add, cost_of, gain_of, never_added, never_measured, pick, summary }
 
 test "a required candidate comes first, and what no longer fits is never measured" {
   items = [(10, 10), (6, 4), (7, 5), (1, 1), (2, 3)]
@@ -125,35 +111,18 @@ test "the indexes of earlier picks can be required as they are" {
   expect pick(items, 101, earlier.picks.map(pick => pick.index)) == "[0:2 1:100] for 101"
 }
 
-fn pick_floats(items: [(F64, Int)], budget: Int, required: [Int]) -> Text {
-  summary(
-    select_within(
-      items,
-      budget,
-      item => item.1,
-      (),
-      (_, item) => item.0,
-      (edit _, _) => {},
-      required: required,
-    )
-  )
-}
-
 test "their gains can be floats, and NaN is refused" {
-  expect pick_floats([(0.75, 3), (0.5, 1), (0.25, 2)], 4, [2]) == "[2:0.25 1:0.5] for 3"
-  expect pick_floats([(0.75, 3), (0.5, 1), (F64.nan(), 2)], 4, [2]) fails NotANumber { index: 2 }
+  expect pick([(0.75, 3), (0.5, 1), (0.25, 2)], 4, [2]) == "[2:0.25 1:0.5] for 3"
+  expect pick([(0.75, 3), (0.5, 1), (F64.nan(), 2)], 4, [2]) fails NotANumber { index: 2 }
 }
 
 test "a huge required gain doesn't hide which run gained more" {
   huge = each(1e300, -1e300, F64.infinity(), -F64.infinity())
-  expect pick_floats([(huge, 0), (2.0, 1), (3.0, 3)], 3, [0]) == "[0:{huge} 2:3] for 3"
+  expect pick([(huge, 0), (2.0, 1), (3.0, 3)], 3, [0]) == "[0:{huge} 2:3] for 3"
 
   whole = each(Int.max_value() - 3, Int.min_value())
   expect pick([(whole, 0), (2, 1), (3, 3)], 3, [0]) == "[0:{whole} 2:3] for 3"
 }
-
-fn never_measured(_total: Int, _cost: i128) -> Int { panic("a candidate was measured") }
-fn never_added(edit _total: Int, _cost: i128) { panic("a candidate was added") }
 
 // Makes a call that has to be refused before anything is measured or added.
 fn refuse(costs: [i128], budget: Int, required: [Int]) {

@@ -1,27 +1,30 @@
 // Checks cutoffs that come from a setting whose type isn't that of the gains. Stet infers the type
 // of the gains at each call, so the calls are written out, with named functions and inline ones.
 import lazygreedy { Selection, select, select_until }
+import ./helpers { add_own, listed, own_gain }
 
 type Percent = Int where 0 <= it <= 100
 
-fn own_gain(_total: Int, n: Int) -> Int { n }
 fn own_percent(_total: Int, n: Percent) -> Percent { n }
-fn add(edit total: Int, n: Int) { total += n }
 
 // Each pick so far takes 10 off a gain.
 fn penalized_gain(count: Int, n: Int) -> Int { n - 10 * count }
 fn count_pick(edit count: Int, _n: Int) { count += 1 }
 
-// Lists the picks as index:gain, and then the state.
-fn summary<Gain: Shown>(selection: Selection<Int, Gain>) -> Text {
-  picks = selection.picks.map(pick => "{pick.index}:{pick.gain}")
-  "[{picks.join(" ")}] {selection.state}"
+fn picks_and_state<Gain: Shown>(selection: Selection<Int, Gain>) -> Text {
+  "{listed(selection.picks)} {selection.state}"
 }
 
 test "a setting that's none doesn't limit the gains" {
   setting: Size? = none
-  named =
-    select([5, -3], 2, 0, own_gain, add, gain => setting is some(too_little) and gain <= too_little)
+  named = select(
+    [5, -3],
+    2,
+    0,
+    own_gain,
+    add_own,
+    gain => setting is some(too_little) and gain <= too_little,
+  )
   inlined = select(
     [5, -3],
     2,
@@ -30,24 +33,30 @@ test "a setting that's none doesn't limit the gains" {
     (edit total, n) => total += n,
     gain => setting is some(too_little) and gain <= too_little,
   )
-  expect summary(named) == "[0:5 1:-3] 2"
-  expect summary(inlined) == "[0:5 1:-3] 2"
+  expect picks_and_state(named) == "[0:5 1:-3] 2"
+  expect picks_and_state(inlined) == "[0:5 1:-3] 2"
 }
 
 const mixed = [40, -5, 250, 10]
 
 test "gains may be above or below the range of the setting" {
   setting: Percent = 10
-  named = select(mixed, 4, 0, own_gain, add, gain => gain <= setting)
+  named = select(mixed, 4, 0, own_gain, add_own, gain => gain <= setting)
   inlined = select(mixed, 4, 0, (_, n) => n, (edit total, n) => total += n, gain => gain <= setting)
-  expect summary(named) == "[2:250 0:40] 290"
-  expect summary(inlined) == "[2:250 0:40] 290"
+  expect picks_and_state(named) == "[2:250 0:40] 290"
+  expect picks_and_state(inlined) == "[2:250 0:40] 290"
 }
 
 test "gains may be above or below the range of an optional setting" {
   setting: Percent? = 10
-  named =
-    select(mixed, 4, 0, own_gain, add, gain => setting is some(too_little) and gain <= too_little)
+  named = select(
+    mixed,
+    4,
+    0,
+    own_gain,
+    add_own,
+    gain => setting is some(too_little) and gain <= too_little,
+  )
   inlined = select(
     mixed,
     4,
@@ -56,8 +65,8 @@ test "gains may be above or below the range of an optional setting" {
     (edit total, n) => total += n,
     gain => setting is some(too_little) and gain <= too_little,
   )
-  expect summary(named) == "[2:250 0:40] 290"
-  expect summary(inlined) == "[2:250 0:40] 290"
+  expect picks_and_state(named) == "[2:250 0:40] 290"
+  expect picks_and_state(inlined) == "[2:250 0:40] 290"
 }
 
 test "a setting doesn't limit the gains on the way to a target" {
@@ -67,7 +76,7 @@ test "a setting doesn't limit the gains on the way to a target" {
     4,
     0,
     own_gain,
-    add,
+    add_own,
     total => total >= 250,
     gain => setting is some(too_little) and gain <= too_little,
   )
@@ -80,8 +89,8 @@ test "a setting doesn't limit the gains on the way to a target" {
     total => total >= 250,
     gain => setting is some(too_little) and gain <= too_little,
   )
-  expect summary(named) == "[2:250] 250"
-  expect summary(inlined) == "[2:250] 250"
+  expect picks_and_state(named) == "[2:250] 250"
+  expect picks_and_state(inlined) == "[2:250] 250"
 }
 
 test "a gain may leave the range of the setting after a pick" {
@@ -95,8 +104,8 @@ test "a gain may leave the range of the setting after a pick" {
     (edit count, _) => count += 1,
     gain => gain <= setting,
   )
-  expect summary(named) == "[0:9] 1"
-  expect summary(inlined) == "[0:9] 1"
+  expect picks_and_state(named) == "[0:9] 1"
+  expect picks_and_state(inlined) == "[0:9] 1"
 }
 
 test "the setting may be outside the range of the gains" {
@@ -106,15 +115,17 @@ test "the setting may be outside the range of the gains" {
     select(percents, 2, 0, own_percent, (edit total, n) => total += n, gain => gain <= setting)
   inlined =
     select(percents, 2, 0, (_, n) => n, (edit total, n) => total += n, gain => gain <= setting)
-  expect summary(named) == expected
-  expect summary(inlined) == expected
+  expect picks_and_state(named) == expected
+  expect picks_and_state(inlined) == expected
 }
 
 test "only a cutoff leaves out the picks that add nothing" {
-  expect summary(select([0, 3, -2], 3, 0, own_gain, add)) == "[1:3 0:0 2:-2] 1"
-  expect summary(select([0, 3, -2], 3, 0, (_, n) => n, add)) == "[1:3 0:0 2:-2] 1"
-  expect summary(select([0, 3, -2], 3, 0, own_gain, add, cutoff: gain => gain <= 0)) == "[1:3] 3"
-  expect summary(select([0, 3, -2], 3, 0, (_, n) => n, add, cutoff: gain => gain <= 0)) == "[1:3] 3"
+  expect picks_and_state(select([0, 3, -2], 3, 0, own_gain, add_own)) == "[1:3 0:0 2:-2] 1"
+  expect picks_and_state(select([0, 3, -2], 3, 0, (_, n) => n, add_own)) == "[1:3 0:0 2:-2] 1"
+  expect picks_and_state(select([0, 3, -2], 3, 0, own_gain, add_own, cutoff: gain => gain <= 0))
+    == "[1:3] 3"
+  expect picks_and_state(select([0, 3, -2], 3, 0, (_, n) => n, add_own, cutoff: gain => gain <= 0))
+    == "[1:3] 3"
 }
 
 const low: Percent = 10
@@ -123,20 +134,22 @@ fn is_low(gain: Int) -> Bool { gain <= low }
 
 test "a named test that takes the type of the gains doesn't limit them" {
   selection = select(mixed, 4, 0, (_, n) => n, (edit total, n) => total += n, is_low)
-  expect summary(selection) == "[2:250 0:40] 290"
+  expect picks_and_state(selection) == "[2:250 0:40] 290"
 }
 
 test "a setting may be an integer of another width or sign" {
   (byte, unsigned) = (u8(10), u64(10))
-  expect summary(select(mixed, 4, 0, own_gain, add, gain => gain <= byte)) == "[2:250 0:40] 290"
-  expect summary(select(mixed, 4, 0, own_gain, add, gain => gain <= unsigned)) == "[2:250 0:40] 290"
+  expect picks_and_state(select(mixed, 4, 0, own_gain, add_own, gain => gain <= byte))
+    == "[2:250 0:40] 290"
+  expect picks_and_state(select(mixed, 4, 0, own_gain, add_own, gain => gain <= unsigned))
+    == "[2:250 0:40] 290"
 }
 
 type Limit = Int where 0 <= it <= 9
 
-// The summary of plain greedy selection by `penalized_gain`, up to the first pick that would gain
+// What plain greedy selection by `penalized_gain` gives, up to the first pick that would gain
 // no more than the setting. The penalty is the same for all, so it never changes their order.
-fn expected_summary(values: [Int], limit: Size, setting: Int?) -> Text {
+fn plain_greedy(values: [Int], limit: Size, setting: Int?) -> Text {
   var picks = List<Text>()
   order = List.filled_by(values.size, index => index).sorted_by(index => -values[index])
   for count, index in order.first_items(limit) {
@@ -156,7 +169,7 @@ test "any setting of a narrow type gives plain greedy's picks" (
 ) {
   values = drawn.map(n => Int(n))
   by_size = select(values, limit, 0, penalized_gain, count_pick, gain => gain <= size)
-  expect summary(by_size) == expected_summary(values, limit, size)
+  expect picks_and_state(by_size) == plain_greedy(values, limit, size)
 
   by_percent = select(
     values,
@@ -166,7 +179,7 @@ test "any setting of a narrow type gives plain greedy's picks" (
     (edit count, _) => count += 1,
     gain => gain <= percent,
   )
-  expect summary(by_percent) == expected_summary(values, limit, percent)
+  expect picks_and_state(by_percent) == plain_greedy(values, limit, percent)
 
   until = select_until(
     values,
@@ -177,7 +190,7 @@ test "any setting of a narrow type gives plain greedy's picks" (
     count => count >= limit,
     gain => gain <= size,
   )
-  expect summary(until) == expected_summary(values, limit, size)
+  expect picks_and_state(until) == plain_greedy(values, limit, size)
 }
 
 test "any optional setting of a narrow type gives plain greedy's picks" (
@@ -195,7 +208,7 @@ test "any optional setting of a narrow type gives plain greedy's picks" (
     (edit count, _) => count += 1,
     gain => size is some(too_little) and gain <= too_little,
   )
-  expect summary(by_size) == expected_summary(values, limit, size)
+  expect picks_and_state(by_size) == plain_greedy(values, limit, size)
 
   by_percent = select_until(
     values,
@@ -206,7 +219,7 @@ test "any optional setting of a narrow type gives plain greedy's picks" (
     count => count >= limit,
     gain => percent is some(too_little) and gain <= too_little,
   )
-  expect summary(by_percent) == expected_summary(values, limit, percent)
+  expect picks_and_state(by_percent) == plain_greedy(values, limit, percent)
 }
 
 test "any Int setting gives plain greedy's picks for narrow gains" (
