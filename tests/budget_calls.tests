@@ -1,6 +1,8 @@
 // Checks the calls that picking within a budget makes to its user's functions, and what happens
 // when one fails. The score is arbitrary, since none of this depends on diminishing returns.
 import lazygreedy { BadRequirement, BudgetSelection, Pick, select_within_until }
+import ./helpers { Wishes, as_required }
+import ./recorder { Broken, Call, CallLog, Recorder }
 
 type Gain = Int where -1 <= it <= 8
 type Cost = Int where 0 <= it <= 5
@@ -18,26 +20,8 @@ fn Problem.gain(self, added: [Size], index: Size) -> Int {
   @candidates[index].gains[added.size % 3]
 }
 
+fn Problem.costs(self) -> List<Cost> { @candidates.map(candidate => candidate.cost) }
 fn Problem.cost(self, picks: [Size]) -> Int { picks.sum(index => Int(@candidates[index].cost)) }
-
-type Call = cost(Size) | gain(List<Size>, Size) | add(List<Size>, Size) | is_enough(List<Size>)
-data Broken { call_number: Size }
-
-// This is a port because the closures of one call can't all edit the same variable.
-port Recorder {
-  record(call: Call) fails Broken
-}
-
-// It fails the call whose number is `breaks_at`.
-type CallLog { breaks_at: Size?, calls: List<Call> = [] }
-
-CallLog is Recorder {
-  fn record(edit self, call: Call) fails Broken {
-    call_number = @calls.size
-    @calls.push(call)
-    if @breaks_at == call_number { fail Broken { call_number } }
-  }
-}
 
 fn solve(
   problem: Problem,
@@ -150,22 +134,8 @@ fn needed_calls(problem: Problem, required: [Size]) -> List<Call> {
     + needed_by_run(problem, required, shared, false)
 }
 
-type Wishes = List<u8> where it.size <= 3
-
-// Turns any numbers into the indexes of distinct candidates that fit in the budget together.
-fn Problem.as_required(self, wishes: [u8]) -> List<Size> {
-  var required = List<Size>()
-  if @candidates.is_empty() { return required }
-  for wish in wishes {
-    index = Int(wish) % @candidates.size
-    if @cost(required) + @candidates[index].cost <= @budget { required.push_unique(index) }
-  }
-
-  required
-}
-
 test "it makes just the calls that it needs" (problem: Problem, wishes: Wishes) {
-  required = problem.as_required(each([], wishes))
+  required = as_required(each([], wishes), problem.costs(), problem.budget)
   var log = CallLog { breaks_at: none }
   _ = solve(problem, edit log, required)
   expect log.calls == needed_calls(problem, required)
@@ -175,7 +145,7 @@ test "a failure of any call is passed on, and nothing is called after it" (
   problem: Problem,
   wishes: Wishes,
 ) {
-  required = problem.as_required(each([], wishes))
+  required = as_required(each([], wishes), problem.costs(), problem.budget)
   var full_log = CallLog { breaks_at: none }
   _ = solve(problem, edit full_log, required)
   calls = full_log.calls
@@ -193,7 +163,7 @@ test "any score gets the required picks, and then what a call on the others woul
   problem: Problem,
   wishes: Wishes,
 ) {
-  required = problem.as_required(wishes)
+  required = as_required(wishes, problem.costs(), problem.budget)
   others = List<Size>
     .filled_by(problem.candidates.size, index => index)
     .filter(index => not required.has(index))

@@ -1,17 +1,11 @@
 // Compares picking within a budget with two runs that measure everything for each pick, and with
-// the best possible choice, on generated problems. Each site scores the best reading that any
-// sensor gives it. That score is non-negative, never falls and has diminishing returns.
+// the best possible choice, on generated problems.
 import lazygreedy { Pick, select_within, select_within_until }
+import ./helpers { Wishes, as_required }
+import ./sensor_score { Readings, Sensor, Target, add, cost_of, gain, no_readings, score }
 
-// There are few readings and costs, so that ties are common.
-type Reading = Int where 0 <= it <= 4
-type Readings = [Reading; 5]
-type Cost = Int where 0 <= it <= 6
 type Budget = Int where 0 <= it <= 14
-type Target = Int where 0 <= it <= 21  // No score reaches the last one.
 type Cutoff = Int where -1 <= it <= 5
-
-data Sensor { readings: Readings, cost: Cost }
 
 data Problem {
   sensors: List<Sensor>,
@@ -22,21 +16,6 @@ data Problem {
 }
 
 data Outcome { picks: List<Pick<Int>>, state: Readings, spent: Int }
-
-const no_readings: Readings = [0; 5]
-
-fn score(readings: Readings) -> Int { readings.sum(reading => Int(reading)) }
-fn cost_of(sensor: Sensor) -> Cost { sensor.cost }
-
-fn add(edit best: Readings, sensor: Sensor) {
-  for site, reading in sensor.readings { best[site] = max(best[site], reading) }
-}
-
-fn gain(best: Readings, sensor: Sensor) -> Int {
-  var after = copy best
-  add(edit after, sensor)
-  score(after) - score(best)
-}
 
 fn Problem.is_enough(self, state: Readings) -> Bool {
   @target is some(target) and score(state) >= target
@@ -152,27 +131,11 @@ test "it gives the same with huge gains and costs" (problem: Problem) {
   expect outcome == plain_outcome(problem)
 }
 
-// Turns any numbers into the indexes of distinct sensors that fit in the budget together.
-fn as_required(wishes: [u8], sensors: [Sensor], budget: Int) -> List<Size> {
-  var required = List<Size>(), room = budget
-  if sensors.is_empty() { return required }
-  for wish in wishes {
-    index = Int(wish) % sensors.size
-    if required.has(index) or sensors[index].cost > room { continue }
-    required.push(index)
-    room -= sensors[index].cost
-  }
-
-  required
-}
-
-type Wishes = List<u8> where it.size <= 3
-
 test "it gives what the two plain runs would, after the required sensors" (
   problem: Problem,
   wishes: Wishes,
 ) {
-  required = as_required(wishes, problem.sensors, problem.budget)
+  required = as_required(wishes, problem.sensors.map(cost_of), problem.budget)
   selection = select_within_until(
     problem.sensors,
     problem.budget,
@@ -210,7 +173,7 @@ test "after the required sensors, it adds 40 percent of the most that the others
   budget: Budget,
   wishes: Wishes,
 ) {
-  required = as_required(wishes, sensors, budget)
+  required = as_required(wishes, sensors.map(cost_of), budget)
   var state = no_readings, room = Int(budget), others = List<Sensor>()
   for index, sensor in sensors {
     if required.has(index) {

@@ -1,49 +1,32 @@
 // Checks the calls that a selection makes to its user's functions, and what happens when one fails.
 // The score is arbitrary, since none of this depends on diminishing returns.
 import lazygreedy { Pick, select_until }
+import ./recorder { Broken, Call, CallLog, Recorder }
 
 type Limit = Int where 0 <= it <= 6
 
-// A candidate lists its gain in each round, and the state is the number of picks.
+// A candidate lists its gain in each round, and the state lists the picks.
 type Candidates = List<[i8; 4]> where it.size <= 6
 
 data Problem { candidates: Candidates, limit: Limit, target: Limit, cutoff: i8? }
-type Call = gain(Size) | add(Size) | is_enough
-data Broken { call_number: Size }
-
-// This is a port because the closures of one call can't all edit the same variable.
-port Recorder {
-  record(call: Call) fails Broken
-}
-
-// It fails the call whose number is `breaks_at`.
-type CallLog { breaks_at: Size?, calls: List<Call> = [] }
-
-CallLog is Recorder {
-  fn record(edit self, call: Call) fails Broken {
-    call_number = @calls.size
-    @calls.push(call)
-    if @breaks_at == call_number { fail Broken { call_number } }
-  }
-}
 
 fn solve(problem: Problem, edit log: CallLog) -> List<Pick<i8>> {
   with Recorder = edit log {
     select_until(
-      List.filled_by(problem.candidates.size, index => index),
+      List<Size>.filled_by(problem.candidates.size, index => index),
       problem.limit,
-      0,
-      (round, index) => {
-        Recorder.record(:gain(index))
-        problem.candidates[index][round % 4]
+      List<Size>(),
+      (added, index) => {
+        Recorder.record(:gain(added, index))
+        problem.candidates[index][added.size % 4]
       },
-      (edit round, index) => {
-        Recorder.record(:add(index))
-        round += 1
+      (edit added, index) => {
+        Recorder.record(:add(added, index))
+        added.push(index)
       },
-      round => {
-        Recorder.record(:is_enough)
-        round >= problem.target
+      added => {
+        Recorder.record(:is_enough(added))
+        added.size >= problem.target
       },
       gain => problem.cutoff is some(too_little) and gain <= too_little,
     ).picks
@@ -52,8 +35,9 @@ fn solve(problem: Problem, edit log: CallLog) -> List<Pick<i8>> {
 
 test "each pick is added once, in order, and nothing else is" (problem: Problem) {
   var log = CallLog { breaks_at: none }
-  picks = solve(problem, edit log)
-  expect log.calls.filter(call => call is :add(_)) == picks.map(pick => Call.add(pick.index))
+  picked = solve(problem, edit log).map(pick => pick.index)
+  expect log.calls.filter(call => call is :add(_, _))
+    == List.filled_by(picked.size, round => Call.add(picked[..round], picked[round]))
 }
 
 test "`is_enough` is asked first for each pick, and only then" (problem: Problem) {
@@ -61,7 +45,7 @@ test "`is_enough` is asked first for each pick, and only then" (problem: Problem
   _ = solve(problem, edit log)
   calls = log.calls
   for at, call in calls {
-    expect (call is :is_enough) == (at == 0 or calls[at - 1] is :add(_))
+    expect (call is :is_enough(_)) == (at == 0 or calls[at - 1] is :add(_, _))
   }
 }
 
@@ -86,7 +70,7 @@ test "a candidate is only measured or picked while its latest gain leads" (probl
   var latest = Map<Size, Measurement>(), round: Size = 0
   for call in log.calls {
     match call {
-      :gain(index) => {
+      :gain(_, index) => {
         if round == 0 {
           expect index == latest.size
         } else {
@@ -95,13 +79,14 @@ test "a candidate is only measured or picked while its latest gain leads" (probl
 
         latest[index] = Measurement { gain: problem.candidates[index][round % 4], round }
       }
-      :add(index) => {
+      :add(_, index) => {
         expect leads(latest, index, problem.cutoff) and latest[index].round == round
         expect latest.size == problem.candidates.size - round
         _ = latest.swap_remove(index)
         round += 1
       }
-      :is_enough => {}
+      :is_enough(_) => {}
+      :cost(_) => panic("a call with a limit has no costs")
     }
   }
 }
@@ -113,8 +98,9 @@ test "it only stops early once every latest gain is at or below the cutoff" (pro
 
   for index, gains in problem.candidates {
     if picks.any(pick => pick.index == index) { continue }
-    last_call = log.calls.find_last_where(call => call == :gain(index)) else panic("not measured")
-    round = log.calls[..last_call].count(call => call is :add(_))
+    last_call = log.calls.find_last_where(call => call is :gain(_, measured) and measured == index)
+      else panic("not measured")
+    round = log.calls[..last_call].count(call => call is :add(_, _))
     expect problem.cutoff is some(too_little) and gains[round % 4] <= too_little
   }
 }

@@ -1,4 +1,4 @@
-// What the tests share for writing out a selection, and for candidates whose gains are fixed.
+// What the tests share: a format for picks, candidates with fixed gains, and drawn required lists.
 import lazygreedy { Amount, BudgetSelection, Pick, select_within }
 
 // Lists the picks as index:gain, as in "[1:6 2:7]".
@@ -39,3 +39,19 @@ pub fn pick<Gain: Amount + Shown>(items: [(Gain, Int)], budget: Int, required: [
 // For a call that has to end before it measures or adds anything.
 pub fn never_measured<Item>(_total: Int, _item: Item) -> Int { panic("a candidate was measured") }
 pub fn never_added<Item>(edit _total: Int, _item: Item) { panic("a candidate was added") }
+
+pub type Wishes = List<u8> where it.size <= 3
+
+// Turns any numbers into the indexes of distinct candidates that fit in the budget together.
+pub fn as_required(wishes: [u8], costs: [Int], budget: Int) -> List<Size> {
+  var required = List<Size>(), room = budget
+  if costs.is_empty() { return required }
+  for wish in wishes {
+    index = Int(wish) % costs.size
+    if required.has(index) or costs[index] > room { continue }
+    required.push(index)
+    room -= costs[index]
+  }
+
+  required
+}

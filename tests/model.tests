@@ -1,31 +1,13 @@
 // Compares the package with plain greedy selection and with the best possible choice, on generated
-// problems. A candidate is a sensor, and each site scores the best reading that any sensor gives
-// it. That score is non-negative, never falls and has diminishing returns.
+// problems.
 import lazygreedy { Pick, select, select_until }
+import ./sensor_score { Reading, Readings, Sensor, Target, add, gain, no_readings, score }
 
-// There are few readings, so that ties are common.
-type Reading = Int where 0 <= it <= 4
-type Readings = [Reading; 5]
 type Limit = Int where 0 <= it <= 12
-type Target = Int where 0 <= it <= 21  // No score reaches the last one.
 type Cutoff = Int where -1 <= it <= 8
 
-const no_readings: Readings = [0; 5]
-
-fn score(readings: Readings) -> Int { readings.sum(reading => Int(reading)) }
-
-fn add(edit best: Readings, sensor: Readings) {
-  for site, reading in sensor { best[site] = max(best[site], reading) }
-}
-
-fn gain(best: Readings, sensor: Readings) -> Int {
-  var after = copy best
-  add(edit after, sensor)
-  score(after) - score(best)
-}
-
 // Measures every remaining candidate for each pick.
-fn plain_greedy(sensors: [Readings], limit: Size, start: Readings) -> List<Pick<Int>> {
+fn plain_greedy(sensors: [Sensor], limit: Size, start: Readings) -> List<Pick<Int>> {
   var state = start, picks = List<Pick<Int>>()
   while picks.size < limit {
     var best: Pick<Int>? = none
@@ -44,25 +26,25 @@ fn plain_greedy(sensors: [Readings], limit: Size, start: Readings) -> List<Pick<
 }
 
 // Tries every choice of up to `limit` sensors.
-fn best_possible(sensors: [Readings], limit: Int, state: Readings) -> Int {
+fn best_possible(sensors: [Sensor], limit: Int, state: Readings) -> Int {
   if limit == 0 or sensors.is_empty() { return score(state) }
   var with_first = copy state
   add(edit with_first, sensors[0])
   max(best_possible(sensors[1..], limit - 1, with_first), best_possible(sensors[1..], limit, state))
 }
 
-test "it picks what plain greedy would" (sensors: List<Readings>, limit: Limit, start: Readings) {
+test "it picks what plain greedy would" (sensors: List<Sensor>, limit: Limit, start: Readings) {
   selection = select(sensors, limit, start, gain, add)
   expect selection.picks == plain_greedy(sensors, limit, start)
   expect score(selection.state) == score(start) + selection.picks.sum(pick => pick.gain)
 }
 
-test "raising the limit only extends the list" (sensors: List<Readings>, limit: Limit) {
+test "raising the limit only extends the list" (sensors: List<Sensor>, limit: Limit) {
   all = select(sensors, sensors.size, no_readings, gain, add).picks
   expect select(sensors, limit, no_readings, gain, add).picks == all.first_items(limit)
 }
 
-test "a cutoff keeps just the picks that gain more" (sensors: List<Readings>, cutoff: Reading) {
+test "a cutoff keeps just the picks that gain more" (sensors: List<Sensor>, cutoff: Reading) {
   all = plain_greedy(sensors, sensors.size, no_readings)
   selection = select(sensors, sensors.size, no_readings, gain, add, cutoff: n => n <= cutoff)
   expect selection.picks == all.filter(pick => pick.gain > cutoff)
@@ -70,7 +52,7 @@ test "a cutoff keeps just the picks that gain more" (sensors: List<Readings>, cu
 }
 
 test "it stops at the limit, the target or the cutoff, whichever comes first" (
-  sensors: List<Readings>,
+  sensors: List<Sensor>,
   limit: Limit,
   start: Readings,
   target: Target,
@@ -96,14 +78,14 @@ test "it stops at the limit, the target or the cutoff, whichever comes first" (
   expect selection.state == state
 }
 
-test "it reaches 63 percent of the best possible" (sensors: [Readings; 9], limit: Limit) {
+test "it reaches 63 percent of the best possible" (sensors: [Sensor; 9], limit: Limit) {
   reached = score(select(sensors, limit, no_readings, gain, add).state)
   expect 100 * reached >= 63 * best_possible(sensors, limit, no_readings)
 }
 
 data Measurement { round: Size, index: Size, gain: Int }
 
-test "every measurement is needed" (sensors: List<Readings>, limit: Limit) {
+test "every measurement is needed" (sensors: List<Sensor>, limit: Limit) {
   var log = List<Measurement>()
   picks = select(
     List.filled_by(sensors.size, index => index),
