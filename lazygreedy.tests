@@ -164,6 +164,20 @@ test "a gain that isn't a number is refused, whenever it's measured" {
   expect "{NotANumber { index: 7 }}" == "the gain of candidate 7 isn't a number"
 }
 
+// The candidate whose gain is 1.0 gains NaN after any pick.
+fn spoiled_gain(total: F64, gain: F64) -> F64 {
+  if total > 0.0 and gain == 1.0 { F64.nan() } else { gain }
+}
+
+test "a NaN that's never measured isn't refused" {
+  gains = [3.0, 2.0, 1.0]
+  two = select(gains, 2, 0.0, spoiled_gain, (edit total, gain) => total += gain)
+  expect as_pairs(two.picks) == [(0, 3.0), (1, 2.0)]
+  expect select(gains, 3, 0.0, spoiled_gain, (edit total, gain) => total += gain) fails NotANumber {
+    index: 2,
+  }
+}
+
 test "infinite gains and both zeros are ranked like other numbers" {
   huge = F64.infinity()
   expect pick_floats([[1.0, 1.0], [huge, huge], [huge, 0.5]]) == [(1, huge), (0, 1.0)]

@@ -1,9 +1,9 @@
 // Examples of picking within a budget. Unless a test says otherwise, a candidate is a fixed gain
 // and a cost, and the state is the sum of the gains.
 import lazygreedy {
-  Amount, NegativeBudget, NegativeCost, NotANumber, select_within, select_within_until,
+  Amount, NegativeBudget, NegativeCost, NotANumber, select, select_within, select_within_until,
 }
-import ./helpers { add, cost_of, gain_of, never_measured, pick, summary }
+import ./helpers { add, cost_of, gain_of, listed, never_measured, pick, summary }
 
 test "it takes the most gain per cost, and never measures what doesn't fit" {
   var measured = List<Int>()
@@ -60,6 +60,21 @@ test "free candidates come first, and nothing is spent on nothing" {
   expect pick<Int>([], 9) == "[] for 0"
 }
 
+// The candidate whose gain is 0 gains 100 after any pick.
+fn rising_gain(total: Int, item: (Int, Int)) -> Int {
+  if total > 0 and item.0 == 0 { 100 } else { item.0 }
+}
+
+test "a run drops a candidate for good once it's measured at zero, though a limit keeps it" {
+  items = [(5, 1), (4, 1), (0, 1)]
+  expect listed(select(items, 3, 0, rising_gain, add).picks) == "[0:5 1:4 2:100]"
+  expect summary(select_within(items, 3, cost_of, 0, rising_gain, add)) == "[0:5 1:4] for 2"
+
+  // After a required pick, it's never measured at zero.
+  expect summary(select_within(items, 3, cost_of, 0, rising_gain, add, required: [1]))
+    == "[1:4 2:100 0:5] for 3"
+}
+
 test "a cutoff tests the gain, and picking goes on with the others" {
   items = [(3, 1), (8, 4), (8, 4), (9, 8)]
   selection = select_within(items, 9, cost_of, 0, gain_of, add, cutoff: gain => gain <= 3)
@@ -94,6 +109,11 @@ test "the types of the gains and costs don't limit the budget or a total" {
   expect summary(named) == "[0:90 1:80] for 130"
   expect summary(inlined) == "[0:90 1:80] for 130"
   expect pick([(u8(200), 300), (u8(100), 100), (u8(250), 300)], 600) == "[2:250 0:200] for 600"
+}
+
+test "a total of 32-bit floats may be too large for that type" {
+  (high, low) = (F32(3e38), F32(2e38))
+  expect pick([(high, 2), (low, 1), (high, 2)], 4) == "[0:{high} 2:{high}] for 4"
 }
 
 test "the types of the budget and a setting don't limit the gains or costs" {
@@ -157,6 +177,10 @@ test "a negative budget or cost is refused before anything is measured" {
 
   expect "{NegativeBudget {}}" == "the budget is negative"
   expect "{NegativeCost { index: 7 }}" == "the cost of candidate 7 is negative"
+}
+
+test "of several negative costs, the earliest is named" {
+  expect pick([(1, 1), (1, -1), (1, -2)], 5) fails NegativeCost { index: 1 }
 }
 
 fn pick_until(items: [(Int, Int)], budget: Int, target: Int) -> Text {

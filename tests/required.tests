@@ -142,6 +142,10 @@ test "a candidate that's required twice is refused" {
   expect "{BadRequirement.repeated(7)}" == "candidate 7 is required twice"
 }
 
+test "of several repeated candidates, the first to be met a second time is named" {
+  expect refuse([1, 1], 5, [0, 1, 1, 0]) fails :repeated(1)
+}
+
 test "required candidates that cost more than the budget are refused, however much more" {
   expect refuse([1, 3, 2], 4, [2, 1, 0]) fails :over_budget(1)
 

@@ -1,5 +1,5 @@
-// Checks which run is returned when neither state is enough, and their float totals are close.
-// Unless a test says otherwise, a candidate is a fixed gain and a cost.
+// Checks what float rounding can decide, and above all which run is returned if their totals are
+// close. Unless a test says otherwise, a candidate is a fixed gain and a cost.
 import lazygreedy { Amount, select_within, select_within_until }
 import ./helpers { pick, summary }
 
@@ -43,18 +43,52 @@ test "any difference counts for whole gains, and for runs that spent the same" {
   expect pick([(0.6, 1), (0.4, 1), (1.0000000001, 2)], 2) == "[2:1.0000000001] for 2"
 }
 
+// The state is the sum of the gains.
+fn pick_until(items: [(F64, Int)], budget: Int, is_enough: fn(F64) -> Bool) -> Text {
+  summary(
+    select_within_until(
+      items,
+      budget,
+      item => item.1,
+      0.0,
+      (_, item) => item.0,
+      (edit total, item) => total += item.0,
+      is_enough,
+    )
+  )
+}
+
 test "a run whose state is enough wins, however little more it gained" {
-  selection = select_within_until(
-    [(1.0, 1), (1.0000000001, 100)],
+  items = [(1.0, 1), (1.0000000001, 100)]
+  expect pick_until(items, 100, total => total > 1.0) == "[1:1.0000000001] for 100"
+}
+
+test "if both are enough, it's the one that spent less, and then any more gain counts" {
+  expect pick_until([(1.0, 1), (5.0, 100)], 100, total => total >= 1.0) == "[0:1] for 1"
+
+  items = [(0.6, 1), (0.4, 1), (1.0000000001, 2)]
+  expect pick_until(items, 2, total => total >= 0.9) == "[2:1.0000000001] for 2"
+}
+
+test "if neither reaches its target, the dearer run has to gain over a billionth more" {
+  expect pick_until([(1.0, 1), (1.0000000001, 100)], 100, total => total >= 2.0) == "[0:1] for 1"
+}
+
+test "a gain that's only a rounding residue is bought, unless a cutoff drops it" {
+  items = [(1.0, 1), (1e-17, 50)]
+  expect pick(items, 100) == "[0:1 1:{1e-17}] for 51"
+
+  selection = select_within(
+    items,
     100,
     item => item.1,
-    0.0,
+    (),
     (_, item) => item.0,
-    (edit total, item) => total += item.0,
-    total => total > 1.0,
+    (edit _, _) => {},
+    cutoff: gain => gain <= 1e-12,
   )
 
-  expect summary(selection) == "[1:1.0000000001] for 100"
+  expect summary(selection) == "[0:1] for 1"
 }
 
 test "the billionth is of the runs' own picks, and not of the required ones" {
