@@ -138,11 +138,6 @@ pub F64 is Arithmetic {
   }
 }
 
-// Where a candidate stands in the run by value. Free ones come first, in order of their gains.
-fn value_rank<Wide: Arithmetic>(gain: Wide, cost: Int) -> (Bool, Wide.Rate) {
-  if cost > 0 { (false, gain.per(cost)) } else { (true, gain.per(1)) }
-}
-
 fn total_of<Wide: Arithmetic>(gains: [Wide]) -> Wide.Total { Wide.total(gains) }
 
 fn is_clearly_more<Wide: Arithmetic>(total: Wide.Total, other: Wide.Total) -> Bool {

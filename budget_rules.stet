@@ -198,7 +198,7 @@ spec fn keeps_order<Gain: Amount, Rank: Ordered + Plain>(rank: fn(Gain, Int) -> 
   }
 }
 
-// proofs/exactness.stet proves this of Int and F64.
+// proofs/ranks.stet proves this of Int and F64.
 spec fn has_sound_ranks<Gain: Amount>() -> Bool {
   keeps_order(rank_by_value<Gain>) and keeps_order(rank_by_gain<Gain>)
 }

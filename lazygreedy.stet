@@ -3,13 +3,19 @@
 pub module
 
 part amounts
+part better_run
 part bounds
 part budget
 part budget_rules
+part costs
 part offers
+part ranks
 part required
 part rules
+part run
+part proofs/cutoffs
 part proofs/exactness
+part proofs/ranks
 part proofs/rounds
 part proofs/runs
 
