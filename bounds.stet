@@ -7,12 +7,6 @@ part of lazygreedy
 type Bound<Gain: Ordered + Plain> { index: Size, gain: Gain, round: Size }
   claim @gain == @gain  // It's never NaN.
 
-fn Bound.new(index: Size, gain: Gain, round: Size) -> Bound<Gain> fails NotANumber {
-  // Only NaN differs from itself. In the heap, it could hide the best candidate.
-  if gain != gain { fail NotANumber { index } }
-  Bound { index, gain, round }
-}
-
 // Breaking ties here, and not only among exact gains, means that an earlier candidate whose old
 // gain ties with the leader is measured again before the leader is picked.
 fn outranks<Gain: Ordered + Plain>(a: Bound<Gain>, b: Bound<Gain>) -> Bool {
@@ -43,7 +37,9 @@ fn measure_all<Item, Gain: Ordered + Plain, E>(
   claim if fails NotANumber { index } { measures_nan(index, candidates, measure) }
 
   var bounds = List<Bound<Gain>>()
-  for index in 0..candidates.size { bounds.push(Bound.new(index, measure(candidates[index]), 0)) }
+  for index in 0..candidates.size {
+    bounds.push(Bound { index, gain: measure_or_refuse(index, candidates, measure), round: 0 })
+  }
 
   Heap.of(bounds, outranks)
 }
@@ -106,7 +102,8 @@ fn pop_best<Item, Gain: Ordered + Plain, E>(
     if leader.round == round or cutoff(leader.gain) { break }
 
     index = leader.index
-    bounds.replace_first(Bound.new(index, measure(candidates[index]), round), outranks)
+    gain = measure_or_refuse(index, candidates, measure)
+    bounds.replace_first(Bound { index, gain, round }, outranks)
   }
 
   best = try bounds.peek()

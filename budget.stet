@@ -49,27 +49,29 @@ pub fn select_within<Item, State: Owned + Copy, Gain: Amount, E>(
   required: [Int] = [],
 ) -> BudgetSelection<State, Gain>
     fails NegativeBudget | NegativeCost | BadRequirement | NotANumber | E {
-  claim if succeeds { result.begins_with(required) }
+  claim if succeeds { result.as_selection().begins_with(required) }
   claim if succeeds {
     0 <= result.spent <= budget and result.spent_their_costs(candidates, cost)
   }
 
   claim if succeeds {
-    result.plain().runs_from(old start) and result.plain().has_true_gains(candidates, gain)
+    result.as_selection().runs_from(old start)
+      and result.as_selection().has_true_gains(candidates, gain)
   }
 
   claim if succeeds {
-    result.plain().has_no_repeats() and result.is_worthwhile_from(required.size, cutoff)
+    result.as_selection().has_no_repeats()
+      and result.as_selection().is_worthwhile_from(required.size, cutoff)
   }
 
-  claim if succeeds { result.is_built_by(candidates, add) }
+  claim if succeeds { result.as_selection().is_built_by(candidates, add) }
   claim if succeeds
       and has_sound_ranks<Gain>()
       and is_threshold(cutoff)
-      and result.plain().gains_never_rose_from(required.size, candidates, gain) {
+      and result.as_selection().gains_never_rose_from(required.size, candidates, gain) {
     any costs: List<Cost> {
       are_costs(costs, candidates, cost)
-        and (result.is_greedy_from(
+        and (result.as_selection().is_greedy_from(
           required.size,
           rank_by_value<Gain>,
           candidates,
@@ -78,7 +80,7 @@ pub fn select_within<Item, State: Owned + Copy, Gain: Amount, E>(
           gain,
           cutoff,
         )
-          or result.is_greedy_from(
+          or result.as_selection().is_greedy_from(
             required.size,
             rank_by_gain<Gain>,
             candidates,
@@ -87,7 +89,7 @@ pub fn select_within<Item, State: Owned + Copy, Gain: Amount, E>(
             gain,
             cutoff,
           ))
-        and result.left_nothing_to_pick(candidates, costs, budget, gain, cutoff)
+        and result.as_selection().left_nothing_to_pick(candidates, costs, budget, gain, cutoff)
     }
   }
 
@@ -125,31 +127,33 @@ pub fn select_within_until<Item, State: Owned + Copy, Gain: Amount, E>(
   required: [Int] = [],
 ) -> BudgetSelection<State, Gain>
     fails NegativeBudget | NegativeCost | BadRequirement | NotANumber | E {
-  claim if succeeds { result.begins_with(required) }
+  claim if succeeds { result.as_selection().begins_with(required) }
   claim if succeeds {
     0 <= result.spent <= budget and result.spent_their_costs(candidates, cost)
   }
 
   claim if succeeds {
-    result.plain().runs_from(old start) and result.plain().has_true_gains(candidates, gain)
+    result.as_selection().runs_from(old start)
+      and result.as_selection().has_true_gains(candidates, gain)
   }
 
   claim if succeeds {
-    result.plain().has_no_repeats() and result.is_worthwhile_from(required.size, cutoff)
+    result.as_selection().has_no_repeats()
+      and result.as_selection().is_worthwhile_from(required.size, cutoff)
   }
 
   claim if succeeds {
-    result.plain().picked_only_until_from(required.size, is_enough)
+    result.as_selection().picked_only_until_from(required.size, is_enough)
   }
 
-  claim if succeeds { result.is_built_by(candidates, add) }
+  claim if succeeds { result.as_selection().is_built_by(candidates, add) }
   claim if succeeds
       and has_sound_ranks<Gain>()
       and is_threshold(cutoff)
-      and result.plain().gains_never_rose_from(required.size, candidates, gain) {
+      and result.as_selection().gains_never_rose_from(required.size, candidates, gain) {
     any costs: List<Cost> {
       are_costs(costs, candidates, cost)
-        and (result.is_greedy_from(
+        and (result.as_selection().is_greedy_from(
           required.size,
           rank_by_value<Gain>,
           candidates,
@@ -158,7 +162,7 @@ pub fn select_within_until<Item, State: Owned + Copy, Gain: Amount, E>(
           gain,
           cutoff,
         )
-          or result.is_greedy_from(
+          or result.as_selection().is_greedy_from(
             required.size,
             rank_by_gain<Gain>,
             candidates,
@@ -168,7 +172,7 @@ pub fn select_within_until<Item, State: Owned + Copy, Gain: Amount, E>(
             cutoff,
           ))
         and (is_enough(result.state) returns true
-          or result.left_nothing_to_pick(candidates, costs, budget, gain, cutoff))
+          or result.as_selection().left_nothing_to_pick(candidates, costs, budget, gain, cutoff))
     }
   }
 
@@ -187,23 +191,24 @@ pub fn select_within_until<Item, State: Owned + Copy, Gain: Amount, E>(
   if budget < 0 { fail NegativeBudget {} }
   costs = ask_costs(candidates, cost)
   is_required = mark_required(required, candidates.size)
-  spent = charge_required(required, costs, budget)
-  head = pick_required(candidates, required, spent, start, gain, add)
-  if is_enough(head.state) { return head }
+  required_cost = charge_required(required, costs, budget)
+  required_picks = pick_required(candidates, required, start, gain, add)
+  if is_enough(required_picks.state) { return required_picks.with_spent(required_cost) }
 
   openings = measure_affordable(
     candidates,
     costs,
     is_required,
-    budget - spent,
+    budget - required_cost,
     cutoff,
-    item => gain(head.state, item),
+    item => gain(required_picks.state, item),
   )
   by_value = run(
     candidates,
     costs,
     budget,
-    head,
+    required_picks,
+    required_cost,
     openings,
     rank_by_value<Gain>,
     gain,
@@ -211,7 +216,23 @@ pub fn select_within_until<Item, State: Owned + Copy, Gain: Amount, E>(
     is_enough,
     cutoff,
   )
-  by_gain =
-    run(candidates, costs, budget, head, openings, rank_by_gain<Gain>, gain, add, is_enough, cutoff)
-  if is_better(by_gain, by_value, required.size) { by_gain.selection } else { by_value.selection }
+  by_gain = run(
+    candidates,
+    costs,
+    budget,
+    required_picks,
+    required_cost,
+    openings,
+    rank_by_gain<Gain>,
+    gain,
+    add,
+    is_enough,
+    cutoff,
+  )
+  better = if is_better(by_gain, by_value, required.size) { by_gain } else { by_value }
+  better.selection.with_spent(better.spent)
+}
+
+fn Selection.with_spent(take self, spent: Int) -> BudgetSelection<State, Gain> {
+  BudgetSelection { picks: @picks, state: @state, spent, history: @history }
 }

@@ -2,13 +2,14 @@
 
 part of lazygreedy
 
-// The same picks and states, so that the terms in rules.stet apply to them.
-spec fn BudgetSelection.plain(self) -> Selection<State, Gain> {
+// The terms are all about a Selection, as the code is until it returns. A BudgetSelection can't
+// just hold one, since callers read its `picks` and `state` directly.
+spec fn BudgetSelection.as_selection(self) -> Selection<State, Gain> {
   Selection { picks: @picks, state: @state, history: @history }
 }
 
 // It has the picks and the history of `earlier`, and perhaps more after them.
-spec fn BudgetSelection.goes_on_from(self, earlier: BudgetSelection<State, Gain>) -> Bool {
+spec fn Selection.goes_on_from(self, earlier: Selection<State, Gain>) -> Bool {
   earlier.picks.size <= @picks.size
     and earlier.history.size <= @history.size
     and (every round, pick in earlier.picks { identical(@picks[round], pick) })
@@ -16,12 +17,12 @@ spec fn BudgetSelection.goes_on_from(self, earlier: BudgetSelection<State, Gain>
 }
 
 // The history has a state for each pick, and ends with the final one.
-spec fn BudgetSelection.has_full_history(self) -> Bool {
+spec fn Selection.has_full_history(self) -> Bool {
   @history.size == @picks.size + 1 and identical(@history[@picks.size].state, @state)
 }
 
 // The first picks are the required candidates, in order.
-spec fn BudgetSelection.begins_with(self, required: [Int]) -> Bool {
+spec fn Selection.begins_with(self, required: [Int]) -> Bool {
   required.size <= @picks.size and every round, index in required { @picks[round].index == index }
 }
 
@@ -85,7 +86,7 @@ spec fn are_worthwhile<Gain: Amount>(picks: [Pick<Gain>], cutoff: fn(Gain) -> Bo
   every pick in picks { is_worthwhile(pick.gain, cutoff) }
 }
 
-spec fn BudgetSelection.is_worthwhile_from<State, Gain: Amount>(
+spec fn Selection.is_worthwhile_from<State, Gain: Amount>(
   self,
   first: Size,
   cutoff: fn(Gain) -> Bool,
@@ -103,7 +104,7 @@ fn verdict<State, E>(is_enough: fn(State) -> Bool fails E, state: State) -> Bool
 }
 
 // Adding each pick to its state in the history gives the next one.
-spec fn BudgetSelection.is_built_by<State: Copy, Gain, Item, E>(
+spec fn Selection.is_built_by<State: Copy, Gain, Item, E>(
   self,
   candidates: [Item],
   add: fn(edit State, Item) fails E,
@@ -218,7 +219,7 @@ spec fn ranks_first<Gain: Amount, Rank: Ordered + Plain>(
 
 // From round `first` on, each pick ranks first, of all the worthwhile candidates that were left and
 // fitted at the time.
-spec fn BudgetSelection.is_greedy_from<State, Gain: Amount, Rank: Ordered + Plain, Item, E>(
+spec fn Selection.is_greedy_from<State, Gain: Amount, Rank: Ordered + Plain, Item, E>(
   self,
   first: Size,
   rank: fn(Gain, Int) -> Rank,
@@ -231,7 +232,7 @@ spec fn BudgetSelection.is_greedy_from<State, Gain: Amount, Rank: Ordered + Plai
   @picks.size < @history.size and every round, pick in @picks {
     every index, item in candidates {
       if round >= first
-          and @plain().is_left(index, round + 1)
+          and @is_left(index, round + 1)
           and total_cost(@picks[..round], costs) + cost_at(costs, index) <= budget
           and outcome(gain, @history[round].state, item) is some(rival)
           and is_worthwhile(rival, cutoff) {
@@ -242,7 +243,7 @@ spec fn BudgetSelection.is_greedy_from<State, Gain: Amount, Rank: Ordered + Plai
 }
 
 // No candidate that's left both fits and is worthwhile.
-spec fn BudgetSelection.left_nothing_to_pick<State, Gain: Amount, Item, E>(
+spec fn Selection.left_nothing_to_pick<State, Gain: Amount, Item, E>(
   self,
   candidates: [Item],
   costs: [Cost],
@@ -251,8 +252,8 @@ spec fn BudgetSelection.left_nothing_to_pick<State, Gain: Amount, Item, E>(
   cutoff: fn(Gain) -> Bool,
 ) -> Bool {
   every index, item in candidates {
-    if @plain().is_left(index, @picks.size) {
-      is_out(index, item, budget - @spent, @state, costs, gain, cutoff)
+    if @is_left(index, @picks.size) {
+      is_out(index, item, budget - total_cost(@picks, costs), @state, costs, gain, cutoff)
     }
   }
 }

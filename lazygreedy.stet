@@ -9,6 +9,7 @@ part budget
 part budget_rules
 part costs
 part offers
+part picks
 part ranks
 part required
 part rules
@@ -132,12 +133,7 @@ pub fn select_until<Item, State: Owned, Gain: Ordered + Plain, E>(
 
   if limit < 0 { fail NegativeLimit {} }
 
-  var selection = Selection<State, Gain> {
-    picks: [],
-    history: proof_only([Snapshot { state: start }]),
-    state: start,
-  }
-
+  var selection = empty_selection<State, Gain>(start)
   var bounds = Heap<Bound<Gain>>()
   for round in 0..limit {
     invariant selection.picks.size == round and selection.runs_from(old start)
@@ -170,9 +166,7 @@ pub fn select_until<Item, State: Owned, Gain: Ordered + Plain, E>(
     }
 
     pick = best else break
-    add(edit selection.state, candidates[pick.index])
-    selection.picks.push(pick)
-    selection.history = proof_only(selection.history + [Snapshot { state: selection.state }])
+    selection.add_pick(pick, candidates, add)
     proof pick_keeps_the_rules(before, selection, pick, bounds.items(), candidates, gain)
   }
 

@@ -13,13 +13,8 @@ fn is_ahead<Gain: Amount, Rank: Ordered + Plain>(
   a.rank > b.rank or (a.rank == b.rank and a.index < b.index)
 }
 
-// Refuses NaN, and is false of a gain whose candidate is to be dropped.
-fn is_worth_picking<Gain: Amount>(
-  index: Size,
-  gain: Gain,
-  cutoff: pure fn(Gain) -> Bool uses nothing,
-) -> Bool fails NotANumber {
-  if gain != gain { fail NotANumber { index } }
+// A run drops a candidate for good once this is false of its gain.
+fn is_worth_picking<Gain: Amount>(gain: Gain, cutoff: pure fn(Gain) -> Bool uses nothing) -> Bool {
   gain.widened().is_positive() and not cutoff(gain)
 }
 
@@ -79,8 +74,8 @@ fn measure_affordable<Item, Gain: Amount, E>(
     }
 
     if cost > budget or is_required[index] { continue }
-    gain = measure(candidates[index])
-    if is_worth_picking(index, gain, cutoff) { openings.push(Pick { index, gain }) }
+    gain = measure_or_refuse(index, candidates, measure)
+    if is_worth_picking(gain, cutoff) { openings.push(Pick { index, gain }) }
   }
 
   openings
@@ -258,8 +253,8 @@ fn pop_best_offer<Item, Gain: Amount, Rank: Ordered + Plain, E>(
 
     if leader.round == round { break }
 
-    gain = measure(candidates[index])
-    if is_worth_picking(index, gain, cutoff) {
+    gain = measure_or_refuse(index, candidates, measure)
+    if is_worth_picking(gain, cutoff) {
       offer = Offer { index, gain, rank: rank(gain, Int(costs[index])), round }
       prove if is_in_order { offer.rank == rank_at(index, gain, costs, rank) }
       prove if is_in_order {

@@ -58,46 +58,33 @@ fn charge_required(required: [Int], costs: [Cost], budget: Int) -> Int fails Bad
   spent
 }
 
-// Picks the required candidates in order, whatever they gain. `spent` is what they cost in all.
+// Picks the required candidates in order, whatever they gain.
 fn pick_required<Item, State: Owned + Copy, Gain: Amount, E>(
   candidates: [Item],
   required: [Int],
-  spent: Int,
   take start: State,
   gain: fn(State, Item) -> Gain fails E,
   add: fn(edit State, Item) fails E,
-) -> BudgetSelection<State, Gain> fails NotANumber | E {
+) -> Selection<State, Gain> fails NotANumber | E {
   claim if succeeds {
     result.picks.size == required.size and result.begins_with(required)
   }
 
-  claim if succeeds {
-    result.spent == spent and result.plain().runs_from(old start)
-  }
-
-  claim if succeeds { result.plain().has_true_gains(candidates, gain) }
+  claim if succeeds { result.runs_from(old start) }
+  claim if succeeds { result.has_true_gains(candidates, gain) }
   claim if succeeds { result.is_built_by(candidates, add) }
   claim if fails { not never_fail(candidates, gain, add, _ => false) }
   claim if fails NotANumber { index } { is_ever_nan(index, candidates, gain) }
 
-  var selection = BudgetSelection<State, Gain> {
-    picks: [],
-    spent,
-    history: proof_only([Snapshot { state: start }]),
-    state: start,
-  }
-
+  var selection = empty_selection<State, Gain>(start)
   for round, index in required {
     invariant selection.picks.size == round and selection.begins_with(required[..round])
-    invariant selection.spent == spent and selection.plain().runs_from(old start)
-    invariant selection.plain().has_true_gains(candidates, gain)
+    invariant selection.runs_from(old start)
+    invariant selection.has_true_gains(candidates, gain)
     invariant selection.is_built_by(candidates, add)
 
-    measured = gain(selection.state, candidates[index])
-    if measured != measured { fail NotANumber { index } }
-    add(edit selection.state, candidates[index])
-    selection.picks.push(Pick { index, gain: measured })
-    selection.history = proof_only(selection.history + [Snapshot { state: selection.state }])
+    measured = measure_or_refuse(index, candidates, item => gain(selection.state, item))
+    selection.add_pick(Pick { index, gain: measured }, candidates, add)
   }
 
   selection

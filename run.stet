@@ -2,15 +2,16 @@
 
 part of lazygreedy
 
-data Run<State, Gain> { selection: BudgetSelection<State, Gain>, is_enough: Bool }
+data Run<State, Gain> { selection: Selection<State, Gain>, spent: Int, is_enough: Bool }
 
 // Keeps taking the candidate of the highest rank, of those that fit in what's left of the budget.
-// It goes on from the picks in `head`, whose state is known not to be enough.
+// It goes on from the picks in `required_picks`, whose state is known not to be enough.
 fn run<Item, State: Owned + Copy, Gain: Amount, Rank: Ordered + Plain, E>(
   candidates: [Item],
   costs: [Cost],
   budget: Int,
-  take head: BudgetSelection<State, Gain>,
+  take required_picks: Selection<State, Gain>,
+  required_cost: Int,
   openings: [Pick<Gain>],
   rank: pure fn(Gain, Int) -> Rank uses nothing,
   gain: fn(State, Item) -> Gain fails E,
@@ -18,10 +19,10 @@ fn run<Item, State: Owned + Copy, Gain: Amount, Rank: Ordered + Plain, E>(
   is_enough: fn(State) -> Bool fails E,
   cutoff: pure fn(Gain) -> Bool uses nothing,
 ) -> Run<State, Gain> fails NotANumber | E {
-  require 0 <= head.spent <= budget
-  proved require head.has_full_history()
+  require 0 <= required_cost <= budget
+  proved require required_picks.has_full_history()
 
-  spec start = old head
+  spec start = old required_picks
   spec first = start.picks.size
 
   // Each claim assumes just what it needs, so that those that don't call the user's functions hold
@@ -32,12 +33,12 @@ fn run<Item, State: Owned + Copy, Gain: Amount, Rank: Ordered + Plain, E>(
       and outcome(gain, start.state, candidates[opening.index]) == opening.gain
   }
 
-  spec starts_true = are_true and start.plain().has_true_gains(candidates, gain)
+  spec starts_true = are_true and start.has_true_gains(candidates, gain)
   spec starts_distinct = are_distinct(openings)
-    and start.plain().has_no_repeats()
-    and every opening in openings { start.plain().is_left(opening.index, first) }
+    and start.has_no_repeats()
+    and every opening in openings { start.is_left(opening.index, first) }
 
-  spec starts_paid = start.spent == total_cost(start.picks, costs)
+  spec starts_paid = required_cost == total_cost(start.picks, costs)
   spec is_regular = keeps_order(rank)
     and starts_paid
     and is_threshold(cutoff)
@@ -45,27 +46,25 @@ fn run<Item, State: Owned + Copy, Gain: Amount, Rank: Ordered + Plain, E>(
     and are_true
     and every index, item in candidates {
       (any opening in openings { opening.index == index })
-        or not start.plain().is_left(index, first)
-        or is_out(index, item, budget - start.spent, start.state, costs, gain, cutoff)
+        or not start.is_left(index, first)
+        or is_out(index, item, budget - required_cost, start.state, costs, gain, cutoff)
     }
 
   claim if succeeds {
     result.selection.goes_on_from(start) and result.selection.has_full_history()
   }
 
-  claim if succeeds { 0 <= result.selection.spent <= budget }
-  claim if succeeds and starts_paid {
-    result.selection.spent == total_cost(result.selection.picks, costs)
-  }
+  claim if succeeds { 0 <= result.spent <= budget }
+  claim if succeeds and starts_paid { result.spent == total_cost(result.selection.picks, costs) }
 
-  claim if succeeds and starts_distinct { result.selection.plain().has_no_repeats() }
+  claim if succeeds and starts_distinct { result.selection.has_no_repeats() }
   claim if succeeds and are_worthwhile(openings, cutoff) {
     result.selection.is_worthwhile_from(first, cutoff)
   }
 
-  claim if succeeds and starts_true { result.selection.plain().has_true_gains(candidates, gain) }
+  claim if succeeds and starts_true { result.selection.has_true_gains(candidates, gain) }
   claim if succeeds and starts_short {
-    result.selection.plain().picked_only_until_from(first, is_enough)
+    result.selection.picked_only_until_from(first, is_enough)
       and verdict(is_enough, result.selection.state) == result.is_enough
   }
 
@@ -75,7 +74,7 @@ fn run<Item, State: Owned + Copy, Gain: Amount, Rank: Ordered + Plain, E>(
 
   claim if succeeds
       and is_regular
-      and result.selection.plain().gains_never_rose_from(first, candidates, gain) {
+      and result.selection.gains_never_rose_from(first, candidates, gain) {
     result.selection.is_greedy_from(first, rank, candidates, costs, budget, gain, cutoff)
       and (result.is_enough
         or result.selection.left_nothing_to_pick(candidates, costs, budget, gain, cutoff))
@@ -84,21 +83,21 @@ fn run<Item, State: Owned + Copy, Gain: Amount, Rank: Ordered + Plain, E>(
   claim if fails { not never_fail(candidates, gain, add, is_enough) }
   claim if fails NotANumber { index } { is_ever_nan(index, candidates, gain) }
 
-  var selection = head
+  var selection = required_picks, spent = required_cost
   var offers = first_offers(openings, costs, rank)
   for round in 0..openings.size {
     invariant selection.picks.size == first + round
     invariant selection.goes_on_from(start) and selection.has_full_history()
-    invariant 0 <= selection.spent <= budget
-    invariant if starts_paid { selection.spent == total_cost(selection.picks, costs) }
+    invariant 0 <= spent <= budget
+    invariant if starts_paid { spent == total_cost(selection.picks, costs) }
     invariant if starts_short {
-      selection.plain().picked_only_until_from(first, is_enough)
+      selection.picked_only_until_from(first, is_enough)
         and verdict(is_enough, selection.state) == false
     }
 
     invariant if starts_distinct {
-      selection.plain().has_no_repeats() and every index: Size {
-        offers_for(offers.items(), index) <= Int(selection.plain().is_left(index, first + round))
+      selection.has_no_repeats() and every index: Size {
+        offers_for(offers.items(), index) <= Int(selection.is_left(index, first + round))
       }
     }
 
@@ -107,7 +106,7 @@ fn run<Item, State: Owned + Copy, Gain: Amount, Rank: Ordered + Plain, E>(
     }
 
     invariant every offer in offers.items() { offer.round == 0 or offer.round < round }
-    invariant if starts_true { selection.plain().has_true_gains(candidates, gain) }
+    invariant if starts_true { selection.has_true_gains(candidates, gain) }
     invariant if are_true and round == 0 {
       every offer in offers.items() {
         offer.index < candidates.size
@@ -126,13 +125,13 @@ fn run<Item, State: Owned + Copy, Gain: Amount, Rank: Ordered + Plain, E>(
       are_ranked(offers.items(), costs, rank) and is_heap(offers.items(), is_ahead)
     }
 
-    invariant if is_regular and selection.plain().gains_never_rose_from(first, candidates, gain) {
+    invariant if is_regular and selection.gains_never_rose_from(first, candidates, gain) {
       selection.is_greedy_from(first, rank, candidates, costs, budget, gain, cutoff)
         and selection.is_covered_by(offers.items(), none, candidates, costs, budget, gain, cutoff)
     }
 
     spec before = selection
-    room = budget - selection.spent
+    room = budget - spent
     best = pop_best_offer(
       edit offers,
       round,
@@ -143,17 +142,15 @@ fn run<Item, State: Owned + Copy, Gain: Amount, Rank: Ordered + Plain, E>(
       costs,
       item => gain(selection.state, item),
     )
-    prove if is_regular and before.plain().gains_never_rose_from(first, candidates, gain) {
+    prove if is_regular and before.gains_never_rose_from(first, candidates, gain) {
       before.is_covered_by(offers.items(), best, candidates, costs, budget, gain, cutoff)
     }
 
     pick = best else break
-    add(edit selection.state, candidates[pick.index])
-    selection.picks.push(pick)
+    selection.add_pick(pick, candidates, add)
     cost = Int(costs[pick.index])
-    prove 0 <= selection.spent + cost <= budget  // So the sum can't overflow.
-    selection.spent += cost
-    selection.history = proof_only(selection.history + [Snapshot { state: selection.state }])
+    prove 0 <= spent + cost <= budget  // So the sum can't overflow.
+    spent += cost
     proof pick_keeps_the_run_greedy(
       before,
       selection,
@@ -167,8 +164,8 @@ fn run<Item, State: Owned + Copy, Gain: Amount, Rank: Ordered + Plain, E>(
       cutoff,
       first,
     )
-    if is_enough(selection.state) { return Run { selection, is_enough: true } }
+    if is_enough(selection.state) { return Run { selection, spent, is_enough: true } }
   }
 
-  Run { selection, is_enough: false }
+  Run { selection, spent, is_enough: false }
 }

@@ -3,7 +3,7 @@
 part of lazygreedy
 
 // Apart from `taken`, each candidate that could be picked now has an offer of at least its gain.
-spec fn BudgetSelection.is_covered_by<State, Gain: Amount, Rank: Ordered + Plain, Item, E>(
+spec fn Selection.is_covered_by<State, Gain: Amount, Rank: Ordered + Plain, Item, E>(
   self,
   offers: [Offer<Gain, Rank>],
   taken: Pick<Gain>?,
@@ -14,9 +14,9 @@ spec fn BudgetSelection.is_covered_by<State, Gain: Amount, Rank: Ordered + Plain
   cutoff: fn(Gain) -> Bool,
 ) -> Bool {
   every index, item in candidates {
-    if @plain().is_left(index, @picks.size)
+    if @is_left(index, @picks.size)
         and taken?.index != index
-        and @spent + cost_at(costs, index) <= budget
+        and total_cost(@picks, costs) + cost_at(costs, index) <= budget
         and outcome(gain, @state, item) is some(now)
         and is_worthwhile(now, cutoff) {
       any offer in offers { offer.index == index and now <= offer.gain }
@@ -26,8 +26,8 @@ spec fn BudgetSelection.is_covered_by<State, Gain: Amount, Rank: Ordered + Plain
 
 // Adding a pick that outranks every offer keeps the run greedy, and keeps the offers sound.
 proof fn pick_keeps_the_run_greedy<State, Gain: Amount, Rank: Ordered + Plain, Item, E>(
-  before: BudgetSelection<State, Gain>,
-  after: BudgetSelection<State, Gain>,
+  before: Selection<State, Gain>,
+  after: Selection<State, Gain>,
   pick: Pick<Gain>,
   offers: [Offer<Gain, Rank>],
   rank: fn(Gain, Int) -> Rank,
@@ -44,14 +44,12 @@ proof fn pick_keeps_the_run_greedy<State, Gain: Amount, Rank: Ordered + Plain, I
   require before.history.size == round + 1, identical(before.history[round].state, before.state)
   require identical(after.picks, before.picks + [pick])
   require identical(after.history, before.history + [Snapshot { state: after.state }])
-  require after.spent == before.spent + cost_at(costs, pick.index)
 
-  claim if after.plain().gains_never_rose_from(first, candidates, gain) {
-    before.plain().gains_never_rose_from(first, candidates, gain)
+  claim if after.gains_never_rose_from(first, candidates, gain) {
+    before.gains_never_rose_from(first, candidates, gain)
   }
 
   claim if keeps_order(rank)
-      and before.spent == total_cost(before.picks, costs)
       and (every offer in offers { ranks_first(pick, offer.index, offer.gain, costs, rank) })
       and before.is_covered_by(offers, pick, candidates, costs, budget, gain, cutoff)
       and before.is_greedy_from(first, rank, candidates, costs, budget, gain, cutoff) {
@@ -59,15 +57,13 @@ proof fn pick_keeps_the_run_greedy<State, Gain: Amount, Rank: Ordered + Plain, I
   }
 
   claim if is_threshold(cutoff)
-      and after.spent >= before.spent
-      and after.plain().gains_never_rose_from(first, candidates, gain)
+      and after.gains_never_rose_from(first, candidates, gain)
       and before.is_covered_by(offers, pick, candidates, costs, budget, gain, cutoff) {
     after.is_covered_by(offers, none, candidates, costs, budget, gain, cutoff)
   }
 
   prove every index in 0..candidates.size {
-    after.plain().is_left(index, round + 1)
-      == (before.plain().is_left(index, round) and index != pick.index)
+    after.is_left(index, round + 1) == (before.is_left(index, round) and index != pick.index)
   }
 
   prove every earlier in 0..=round { identical(after.picks[..earlier], before.picks[..earlier]) }
