@@ -1,4 +1,4 @@
-// The terms that the claims about a budget use. None of this is built.
+// The terms that the claims in budget.stet use, besides those in rules.stet. None of this is built.
 
 part of lazygreedy
 
@@ -14,11 +14,6 @@ spec fn Selection.goes_on_from(self, earlier: Selection<State, Gain>) -> Bool {
     and earlier.history.size <= @history.size
     and (every round, pick in earlier.picks { identical(@picks[round], pick) })
     and every round, snapshot in earlier.history { identical(@history[round], snapshot) }
-}
-
-// The history has a state for each pick, and ends with the final one.
-spec fn Selection.has_full_history(self) -> Bool {
-  @history.size == @picks.size + 1 and identical(@history[@picks.size].state, @state)
 }
 
 // The first picks are the required candidates, in order.
@@ -88,43 +83,14 @@ spec fn are_worthwhile<Gain: Amount>(picks: [Pick<Gain>], cutoff: fn(Gain) -> Bo
 
 spec fn Selection.is_worthwhile_from<State, Gain: Amount>(
   self,
-  first: Size,
+  required_count: Size,
   cutoff: fn(Gain) -> Bool,
 ) -> Bool {
-  every round in first..@picks.size { is_worthwhile(@picks[round].gain, cutoff) }
+  every round in required_count..@picks.size { is_worthwhile(@picks[round].gain, cutoff) }
 }
 
 spec fn are_distinct<Gain>(picks: [Pick<Gain>]) -> Bool {
   every index: Size { picks.count(pick => pick.index == index) <= 1 }
-}
-
-// What `is_enough` returns, or none if it fails. To a proof, it's also none if that panics.
-fn verdict<State, E>(is_enough: fn(State) -> Bool fails E, state: State) -> Bool? {
-  is_enough(state) catch _ { return none }
-}
-
-// Adding each pick to its state in the history gives the next one.
-spec fn Selection.is_built_by<State: Copy, Gain, Item, E>(
-  self,
-  candidates: [Item],
-  add: fn(edit State, Item) fails E,
-) -> Bool {
-  @picks.size < @history.size and every round, pick in @picks {
-    pick.index < candidates.size
-      and with_added(add, @history[round].state, candidates[pick.index]) returns next
-      and identical(next, @history[round + 1].state)
-  }
-}
-
-// A claim can't call `add` itself, since that edits its argument.
-fn with_added<State: Copy, Item, E>(
-  add: fn(edit State, Item) fails E,
-  state: State,
-  item: Item,
-) -> State fails E {
-  var next = copy state
-  add(edit next, item)
-  next
 }
 
 // Every candidate has a cost, and neither that nor the budget is negative.
@@ -134,32 +100,6 @@ spec fn is_priced<Item, E>(
   cost: fn(Item) -> i128 fails E,
 ) -> Bool {
   budget >= 0 and every item in candidates { cost(item) returns asked and asked >= 0 }
-}
-
-// None of these functions ever fails, and no gain is NaN.
-spec fn never_fail<State: Copy, Gain: Amount, Item, E>(
-  candidates: [Item],
-  gain: fn(State, Item) -> Gain fails E,
-  add: fn(edit State, Item) fails E,
-  is_enough: fn(State) -> Bool fails E,
-) -> Bool {
-  every state: State {
-    is_enough(state) succeeds and every item in candidates {
-      gain(state, item) returns measured
-        and measured == measured
-        and with_added(add, state, item) succeeds
-    }
-  }
-}
-
-spec fn is_ever_nan<State, Gain: Amount, Item, E>(
-  index: Size,
-  candidates: [Item],
-  gain: fn(State, Item) -> Gain fails E,
-) -> Bool {
-  index < candidates.size and any state: State {
-    gain(state, candidates[index]) returns measured and measured != measured
-  }
 }
 
 // Any gain above one that's worthwhile is worthwhile too.
@@ -217,11 +157,11 @@ spec fn ranks_first<Gain: Amount, Rank: Ordered + Plain>(
   if pick.index <= index { own >= other } else { own > other }
 }
 
-// From round `first` on, each pick ranks first, of all the worthwhile candidates that were left and
-// fitted at the time.
+// After the required picks, each pick ranks first, of all the worthwhile candidates that were left
+// and fitted at the time.
 spec fn Selection.is_greedy_from<State, Gain: Amount, Rank: Ordered + Plain, Item, E>(
   self,
-  first: Size,
+  required_count: Size,
   rank: fn(Gain, Int) -> Rank,
   candidates: [Item],
   costs: [Cost],
@@ -231,7 +171,7 @@ spec fn Selection.is_greedy_from<State, Gain: Amount, Rank: Ordered + Plain, Ite
 ) -> Bool {
   @picks.size < @history.size and every round, pick in @picks {
     every index, item in candidates {
-      if round >= first
+      if round >= required_count
           and @is_left(index, round + 1)
           and total_cost(@picks[..round], costs) + cost_at(costs, index) <= budget
           and outcome(gain, @history[round].state, item) is some(rival)

@@ -1,13 +1,14 @@
 // This file is only here for its proofs, and the package's users can't import it.
 import ./lazygreedy {
   Amount, BadRequirement, BudgetSelection, NegativeBudget, NegativeCost, NegativeLimit, NotANumber,
-  Selection, select, select_until, select_within_until,
+  Selection, is_ever_nan, never_fail, select, select_until, select_within_until,
 }
 
 part proofs/limits
 
-// These claims can't go on `select` itself. A user's function may panic or never end, and to say
-// what `add` made of a state, a claim has to copy it, which a user's type needn't allow.
+// The claims of the three `proved_` functions can't go on the calls themselves. A user's function
+// may panic or never end. And to say what `add` made of a state, a claim has to copy it, which with
+// a limit, a user's type needn't allow.
 pub fn proved_select<Gain: Ordered + Plain, E>(
   candidates: [Int],
   limit: Int,
@@ -18,10 +19,13 @@ pub fn proved_select<Gain: Ordered + Plain, E>(
 ) -> Selection<Int, Gain> fails NegativeLimit | NotANumber | E {
   claim terminates
   claim never panics
-  claim if succeeds { is_built_by(result, start, candidates, add) }
+  claim if succeeds {
+    result.runs_from(start) and result.is_built_by(candidates, add)
+  }
+
   claim (fails NegativeLimit {}) == (limit < 0)
-  claim if limit >= 0 and always_answer(candidates, gain, add) { succeeds }
-  claim if fails NotANumber { index } { can_gain_nan(index, candidates, gain) }
+  claim if limit >= 0 and never_fail(candidates, gain, add, _ => false) { succeeds }
+  claim if fails NotANumber { index } { is_ever_nan(index, candidates, gain) }
 
   select(candidates, limit, start, gain, add, cutoff)
 }
@@ -37,17 +41,34 @@ pub fn proved_select_until<Gain: Ordered + Plain, E>(
 ) -> Selection<Int, Gain> fails NegativeLimit | NotANumber | E {
   claim terminates
   claim never panics
-  claim if succeeds { is_built_by(result, start, candidates, add) }
-  claim (fails NegativeLimit {}) == (limit < 0)
-  claim if limit >= 0
-      and always_answer(candidates, gain, add)
-      and every state: Int { is_enough(state) succeeds } {
-    succeeds
+  claim if succeeds {
+    result.runs_from(start) and result.is_built_by(candidates, add)
   }
 
-  claim if fails NotANumber { index } { can_gain_nan(index, candidates, gain) }
+  claim (fails NegativeLimit {}) == (limit < 0)
+  claim if limit >= 0 and never_fail(candidates, gain, add, is_enough) { succeeds }
+  claim if fails NotANumber { index } { is_ever_nan(index, candidates, gain) }
 
   select_until(candidates, limit, start, gain, add, is_enough, cutoff)
+}
+
+// `select_within` only calls `select_within_until`, with an `is_enough` that's never true.
+pub fn proved_select_within_until<Gain: Amount, E>(
+  candidates: [Int],
+  budget: Int,
+  cost: fn(Int) -> i128 fails E,
+  start: Int,
+  gain: fn(Int, Int) -> Gain fails E,
+  add: fn(edit Int, Int) fails E,
+  is_enough: fn(Int) -> Bool fails E,
+  cutoff: pure fn(Gain) -> Bool uses nothing,
+  required: [Int],
+) -> BudgetSelection<Int, Gain>
+    fails NegativeBudget | NegativeCost | BadRequirement | NotANumber | E {
+  claim terminates
+  claim never panics
+
+  select_within_until(candidates, budget, cost, start, gain, add, is_enough, cutoff, required)
 }
 
 // The calls' own claims are about any test. These say what they come to for a plain threshold, and
@@ -123,24 +144,6 @@ pub proof fn higher_limit_extends_the_list<Gain: Ordered + Plain, E>(
   }
 }
 
-// Adding the picks in order leads from `start`, through the history, to the selection's state.
-spec fn is_built_by<Gain, E>(
-  selection: Selection<Int, Gain>,
-  start: Int,
-  candidates: [Int],
-  add: fn(edit Int, Int) fails E,
-) -> Bool {
-  history = selection.history
-  history.size == selection.picks.size + 1
-    and history[0].state == start
-    and history[selection.picks.size].state == selection.state
-    and every round, pick in selection.picks {
-      pick.index < candidates.size
-        and after_adding(add, history[round].state, candidates[pick.index]) returns next
-        and next == history[round + 1].state
-    }
-}
-
 spec fn gains_more_than<Gain: Ordered + Plain>(
   selection: Selection<Int, Gain>,
   threshold: Gain?,
@@ -172,38 +175,6 @@ spec fn left_only_too_little<Gain: Ordered + Plain, E>(
   }
 }
 
-// Neither function ever fails on a candidate, and no gain is NaN.
-spec fn always_answer<Gain: Ordered + Plain, E>(
-  candidates: [Int],
-  gain: fn(Int, Int) -> Gain fails E,
-  add: fn(edit Int, Int) fails E,
-) -> Bool {
-  every state: Int {
-    every item in candidates {
-      gain(state, item) returns measured
-        and measured == measured
-        and after_adding(add, state, item) succeeds
-    }
-  }
-}
-
-spec fn can_gain_nan<Gain: Ordered + Plain, E>(
-  index: Size,
-  candidates: [Int],
-  gain: fn(Int, Int) -> Gain fails E,
-) -> Bool {
-  index < candidates.size and any state: Int {
-    gain(state, candidates[index]) returns measured and measured != measured
-  }
-}
-
-// A claim can't call `add` itself, since that edits its argument.
-fn after_adding<E>(add: fn(edit Int, Int) fails E, state: Int, item: Int) -> Int fails E {
-  var next = state
-  add(edit next, item)
-  next
-}
-
 // A generic function is proved for Int, and for the types that it's called with. These calls have
 // the claims proved for float gains too, whatever functions are passed.
 pub fn select_by_floats<E>(
@@ -220,6 +191,22 @@ pub fn select_by_floats<E>(
   _ = proved_select_until(candidates, limit, start, gain, add, is_enough, cutoff)
   _ = select_above(candidates, limit, start, gain, add, threshold)
   _ = select_until_above(candidates, limit, start, gain, add, is_enough, threshold)
+}
+
+pub fn select_within_by_floats<E>(
+  candidates: [Int],
+  budget: Int,
+  cost: fn(Int) -> i128 fails E,
+  start: Int,
+  gain: fn(Int, Int) -> F64 fails E,
+  add: fn(edit Int, Int) fails E,
+  is_enough: fn(Int) -> Bool fails E,
+  cutoff: pure fn(F64) -> Bool uses nothing,
+  required: [Int],
+) fails NegativeBudget | NegativeCost | BadRequirement | NotANumber | E {
+  _ = proved_select_within_until(
+    candidates, budget, cost, start, gain, add, is_enough, cutoff, required,
+  )
 }
 
 // A call in `select_by_floats` wouldn't have the lemma proved for floats, so they get a claim.
@@ -241,40 +228,4 @@ pub proof fn higher_limit_extends_the_list_by_floats<E>(
   }
 
   higher_limit_extends_the_list(candidates, limit, higher, start, gain, add, is_enough, cutoff)
-}
-
-// The same goes for a budget. `select_within` only calls this, with an `is_enough` that's never
-// true.
-pub fn proved_select_within_until<Gain: Amount, E>(
-  candidates: [Int],
-  budget: Int,
-  cost: fn(Int) -> i128 fails E,
-  start: Int,
-  gain: fn(Int, Int) -> Gain fails E,
-  add: fn(edit Int, Int) fails E,
-  is_enough: fn(Int) -> Bool fails E,
-  cutoff: pure fn(Gain) -> Bool uses nothing,
-  required: [Int],
-) -> BudgetSelection<Int, Gain>
-    fails NegativeBudget | NegativeCost | BadRequirement | NotANumber | E {
-  claim terminates
-  claim never panics
-
-  select_within_until(candidates, budget, cost, start, gain, add, is_enough, cutoff, required)
-}
-
-pub fn select_within_by_floats<E>(
-  candidates: [Int],
-  budget: Int,
-  cost: fn(Int) -> i128 fails E,
-  start: Int,
-  gain: fn(Int, Int) -> F64 fails E,
-  add: fn(edit Int, Int) fails E,
-  is_enough: fn(Int) -> Bool fails E,
-  cutoff: pure fn(F64) -> Bool uses nothing,
-  required: [Int],
-) fails NegativeBudget | NegativeCost | BadRequirement | NotANumber | E {
-  _ = proved_select_within_until(
-    candidates, budget, cost, start, gain, add, is_enough, cutoff, required,
-  )
 }

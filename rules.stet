@@ -1,4 +1,5 @@
-// The terms that the package's claims use. None of this is built.
+// The terms that the claims in lazygreedy.stet and proved.stet use. The claims about a budget share
+// many of them, and have more in budget_rules.stet. None of this is built.
 
 part of lazygreedy
 
@@ -14,15 +15,72 @@ fn outcome<State, Item, Gain: Plain, E>(
   gain(state, item) catch _ { return none }
 }
 
+// What `is_enough` returns, or none if it fails. To a proof, it's also none if that panics.
+fn verdict<State, E>(is_enough: fn(State) -> Bool fails E, state: State) -> Bool? {
+  is_enough(state) catch _ { return none }
+}
+
+// A claim can't call `add` itself, since that edits its argument.
+fn with_added<State: Copy, Item, E>(
+  add: fn(edit State, Item) fails E,
+  state: State,
+  item: Item,
+) -> State fails E {
+  var next = copy state
+  add(edit next, item)
+  next
+}
+
 // Claims ask the cutoff through this. If they called it directly, the prover couldn't read one
 // that's a named function of a float, such as the default.
 fn is_cut_off<Gain>(gain: Gain, cutoff: fn(Gain) -> Bool) -> Bool { cutoff(gain) }
 
-// The history begins with the starting state, gains one for each pick, and ends with the final one.
-spec fn Selection.runs_from(self, start: State) -> Bool {
-  @history.size == @picks.size + 1
-    and identical(@history[0].state, start)
-    and identical(@history[@picks.size].state, @state)
+// None of these functions ever fails, and no gain is NaN.
+internal spec fn never_fail<State: Copy, Gain: Ordered + Plain, Item, E>(
+  candidates: [Item],
+  gain: fn(State, Item) -> Gain fails E,
+  add: fn(edit State, Item) fails E,
+  is_enough: fn(State) -> Bool fails E,
+) -> Bool {
+  every state: State {
+    is_enough(state) succeeds and every item in candidates {
+      gain(state, item) returns measured
+        and measured == measured
+        and with_added(add, state, item) succeeds
+    }
+  }
+}
+
+internal spec fn is_ever_nan<State, Gain: Ordered + Plain, Item, E>(
+  index: Size,
+  candidates: [Item],
+  gain: fn(State, Item) -> Gain fails E,
+) -> Bool {
+  index < candidates.size and any state: State {
+    gain(state, candidates[index]) returns measured and measured != measured
+  }
+}
+
+// The history has a state for each pick, and ends with the final one.
+spec fn Selection.has_full_history(self) -> Bool {
+  @history.size == @picks.size + 1 and identical(@history[@picks.size].state, @state)
+}
+
+internal spec fn Selection.runs_from(self, start: State) -> Bool {
+  @has_full_history() and identical(@history[0].state, start)
+}
+
+// Adding each pick to its state in the history gives the next one.
+internal spec fn Selection.is_built_by<State: Copy, Gain, Item, E>(
+  self,
+  candidates: [Item],
+  add: fn(edit State, Item) fails E,
+) -> Bool {
+  @picks.size < @history.size and every round, pick in @picks {
+    pick.index < candidates.size
+      and with_added(add, @history[round].state, candidates[pick.index]) returns next
+      and identical(next, @history[round + 1].state)
+  }
 }
 
 // The candidate wasn't picked before this round.
@@ -71,14 +129,15 @@ spec fn Selection.picked_only_until<State, Gain, E>(
   @picked_only_until_from(0, is_enough)
 }
 
-// The same, of the picks from round `first` on.
+// The same, of the picks after the required ones.
 spec fn Selection.picked_only_until_from<State, Gain, E>(
   self,
-  first: Size,
+  required_count: Size,
   is_enough: fn(State) -> Bool fails E,
 ) -> Bool {
-  @picks.size < @history.size
-    and every round in first..@picks.size { is_enough(@history[round].state) returns false }
+  @picks.size < @history.size and every round in required_count..@picks.size {
+    is_enough(@history[round].state) returns false
+  }
 }
 
 // Diminishing returns, as far as this selection could tell: no pick raised the gain of a candidate
@@ -91,14 +150,14 @@ internal spec fn Selection.gains_never_rose<State, Gain: Ordered + Plain, Item, 
   @gains_never_rose_from(0, candidates, gain)
 }
 
-// The same, of the picks from round `first` on.
+// The same, of the picks after the required ones.
 spec fn Selection.gains_never_rose_from<State, Gain: Ordered + Plain, Item, E>(
   self,
-  first: Size,
+  required_count: Size,
   candidates: [Item],
   gain: fn(State, Item) -> Gain fails E,
 ) -> Bool {
-  every round in first + 1..@history.size {
+  every round in required_count + 1..@history.size {
     every index, item in candidates {
       if @is_left(index, round) and outcome(gain, @history[round].state, item) is some(later) {
         outcome(gain, @history[round - 1].state, item) is some(earlier) and later <= earlier
