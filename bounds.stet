@@ -1,4 +1,9 @@
-// The remaining candidates, in a heap that's ordered by their latest gains.
+// The remaining candidates of a call with a limit, in a heap that's ordered by their latest gains.
+//
+// offers.stet has the heap for a budget, in the same words. There are two because their rules
+// differ. This one keeps every candidate until it's picked, and stops at the cutoff, where that one
+// drops candidates and goes on. This one also takes gains that aren't numbers, such as tuples, and
+// is smaller for storing no rank.
 
 part of lazygreedy
 
@@ -9,16 +14,16 @@ type Bound<Gain: Ordered + Plain> { index: Size, gain: Gain, round: Size }
 
 // Breaking ties here, and not only among exact gains, means that an earlier candidate whose old
 // gain ties with the leader is measured again before the leader is picked.
-fn outranks<Gain: Ordered + Plain>(a: Bound<Gain>, b: Bound<Gain>) -> Bool {
-  a.gain > b.gain or (a.gain == b.gain and a.index < b.index)
+fn Bound.outranks(self, other: Bound<Gain>) -> Bool {
+  @gain > other.gain or (@gain == other.gain and @index < other.index)
 }
 
-fn measure_all<Item, Gain: Ordered + Plain, E>(
+fn first_bounds<Item, Gain: Ordered + Plain, E>(
   candidates: [Item],
   measure: fn(Item) -> Gain fails E,
 ) -> Heap<Bound<Gain>> fails NotANumber | E {
   claim if succeeds {
-    result.size == candidates.size and is_heap(result.items(), outranks)
+    result.size == candidates.size and is_heap(result.items(), Bound.outranks)
   }
 
   claim if succeeds {
@@ -26,11 +31,11 @@ fn measure_all<Item, Gain: Ordered + Plain, E>(
   }
 
   claim if succeeds {
-    every index in 0..candidates.size { copies(result.items(), index) == 1 }
+    every index in 0..candidates.size { bounds_for(result.items(), index) == 1 }
   }
 
   claim if succeeds {
-    every bound in result.items() { is_exact(bound, candidates, measure) }
+    every bound in result.items() { is_exact(bound.index, bound.gain, candidates, measure) }
   }
 
   claim if fails { not measures_numbers(candidates, measure) }
@@ -41,16 +46,16 @@ fn measure_all<Item, Gain: Ordered + Plain, E>(
     bounds.push(Bound { index, gain: measure_or_refuse(index, candidates, measure), round: 0 })
   }
 
-  Heap.of(bounds, outranks)
+  Heap.of(bounds, Bound.outranks)
 }
 
-spec fn copies<Gain: Ordered + Plain>(bounds: [Bound<Gain>], index: Int) -> Int {
+spec fn bounds_for<Gain: Ordered + Plain>(bounds: [Bound<Gain>], index: Int) -> Int {
   bounds.count(bound => bound.index == index)
 }
 
 // Measures the leader again until one leads with an exact gain, which no other can then beat.
 // Returns none if no candidate is left, or once the cutoff is true of a leader's gain.
-fn pop_best<Item, Gain: Ordered + Plain, E>(
+fn pop_best_bound<Item, Gain: Ordered + Plain, E>(
   edit bounds: Heap<Bound<Gain>>,
   round: Size,
   cutoff: pure fn(Gain) -> Bool uses nothing,
@@ -59,26 +64,32 @@ fn pop_best<Item, Gain: Ordered + Plain, E>(
 ) -> Pick<Gain>? fails NotANumber | E {
   spec before = old bounds.items()
 
-  claim if succeeds and is_heap(before, outranks) { is_heap(bounds.items(), outranks) }
+  claim if succeeds and is_heap(before, Bound.outranks) { is_heap(bounds.items(), Bound.outranks) }
   claim if succeeds { bounds.size == before.size - Int(result is not none) }
   claim if succeeds and result is none and cuts_nothing_off(cutoff) { before.size == 0 }
   claim if succeeds and result is some(pick) { not is_cut_off(pick.gain, cutoff) }
 
   claim if succeeds {
     every index: Size {
-      copies(bounds.items(), index) + Int(result?.index == index) == copies(before, index)
+      bounds_for(bounds.items(), index) + Int(result?.index == index) == bounds_for(before, index)
     }
   }
 
   claim if succeeds {
-    every bound in bounds.items() { is_from(before, bound, round, candidates, measure) }
+    every bound in bounds.items() { is_bound_from(before, bound, round, candidates, measure) }
   }
 
   claim if succeeds and result is some(pick) {
-    is_from(before, Bound { index: pick.index, gain: pick.gain, round }, round, candidates, measure)
+    is_bound_from(
+      before,
+      Bound { index: pick.index, gain: pick.gain, round },
+      round,
+      candidates,
+      measure,
+    )
   }
 
-  claim if succeeds and is_heap(before, outranks) {
+  claim if succeeds and is_heap(before, Bound.outranks) {
     every bound in bounds.items() {
       match result {
         some(pick) => beats(pick, bound.index, bound.gain)
@@ -92,10 +103,16 @@ fn pop_best<Item, Gain: Ordered + Plain, E>(
 
   // Each pass makes one more bound exact, so if the passes run out, the leader is exact too.
   for measured in 0..bounds.size {
-    invariant if is_heap(before, outranks) { is_heap(bounds.items(), outranks) }
+    invariant if is_heap(before, Bound.outranks) { is_heap(bounds.items(), Bound.outranks) }
     invariant bounds.size == before.size
-    invariant every index: Size { copies(bounds.items(), index) == copies(before, index) }
-    invariant every bound in bounds.items() { is_from(before, bound, round, candidates, measure) }
+    invariant every index: Size {
+      bounds_for(bounds.items(), index) == bounds_for(before, index)
+    }
+
+    invariant every bound in bounds.items() {
+      is_bound_from(before, bound, round, candidates, measure)
+    }
+
     invariant bounds.items().count(bound => bound.round != round) <= before.size - measured
 
     leader = try bounds.peek()
@@ -103,45 +120,19 @@ fn pop_best<Item, Gain: Ordered + Plain, E>(
 
     index = leader.index
     gain = measure_or_refuse(index, candidates, measure)
-    bounds.replace_first(Bound { index, gain, round }, outranks)
+    bounds.replace_first(Bound { index, gain, round }, Bound.outranks)
   }
 
   best = try bounds.peek()
   if cutoff(best.gain) { return none }
 
   pick = Pick { index: best.index, gain: best.gain }
-  bounds.pop(outranks)
+  bounds.pop(Bound.outranks)
   pick
 }
 
-spec fn is_exact<Item, Gain: Ordered + Plain, E>(
-  bound: Bound<Gain>,
-  candidates: [Item],
-  measure: fn(Item) -> Gain fails E,
-) -> Bool {
-  bound.index < candidates.size
-    and measure(candidates[bound.index]) returns gain
-    and gain == bound.gain
-}
-
-// Every candidate can be measured, and no gain is NaN.
-spec fn measures_numbers<Item, Gain: Ordered + Plain, E>(
-  candidates: [Item],
-  measure: fn(Item) -> Gain fails E,
-) -> Bool {
-  every item in candidates { measure(item) returns gain and gain == gain }
-}
-
-spec fn measures_nan<Item, Gain: Ordered + Plain, E>(
-  index: Size,
-  candidates: [Item],
-  measure: fn(Item) -> Gain fails E,
-) -> Bool {
-  index < candidates.size and measure(candidates[index]) returns gain and gain != gain
-}
-
 // The bound is one of those `before`, or replaced one of them by a measurement in this round.
-spec fn is_from<Item, Gain: Ordered + Plain, E>(
+spec fn is_bound_from<Item, Gain: Ordered + Plain, E>(
   before: [Bound<Gain>],
   bound: Bound<Gain>,
   round: Size,
@@ -151,5 +142,5 @@ spec fn is_from<Item, Gain: Ordered + Plain, E>(
   (any other in before { other == bound })
     or (bound.round == round
       and (any other in before { other.index == bound.index })
-      and is_exact(bound, candidates, measure))
+      and is_exact(bound.index, bound.gain, candidates, measure))
 }

@@ -143,7 +143,7 @@ pub fn select_until<Item, State: Owned, Gain: Ordered + Plain, E>(
 
     // The rules hold for the picks so far, and the heap has a bound for each candidate that's left.
     invariant selection.has_no_repeats() and selection.has_true_gains(candidates, gain)
-    invariant round == 0 or is_heap(bounds.items(), outranks)
+    invariant round == 0 or is_heap(bounds.items(), Bound.outranks)
     invariant round == 0 or selection.is_tracked_by(bounds.items(), candidates.size)
     invariant every bound in bounds.items() { bound.round < round }
     invariant selection.has_measured(bounds.items(), candidates, gain)
@@ -154,12 +154,13 @@ pub fn select_until<Item, State: Owned, Gain: Ordered + Plain, E>(
 
     if is_enough(selection.state) { break }
     if round == 0 {
-      bounds = measure_all(candidates, item => gain(selection.state, item))
+      bounds = first_bounds(candidates, item => gain(selection.state, item))
     }
 
     spec before = selection
     spec bounds_before = bounds.items()
-    best = pop_best(edit bounds, round, cutoff, candidates, item => gain(selection.state, item))
+    best =
+      pop_best_bound(edit bounds, round, cutoff, candidates, item => gain(selection.state, item))
     proof bounds_cover_the_rest(before, bounds_before, bounds.items(), best, candidates.size)
     prove if before.gains_never_rose(candidates, gain) {
       before.is_bounded_by(bounds.items(), candidates, gain)

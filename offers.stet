@@ -1,4 +1,7 @@
 // The candidates that one run within a budget could still pick, in a heap that's ordered by rank.
+//
+// An offer is to a budget what a bound is to a limit, and bounds.stet says why each has its own
+// heap.
 
 part of lazygreedy
 
@@ -6,11 +9,8 @@ part of lazygreedy
 // gain rises, so it's exact in the round that measured it, and an upper bound in later ones.
 type Offer<Gain: Amount, Rank: Ordered + Plain> { index: Size, gain: Gain, rank: Rank, round: Size }
 
-fn is_ahead<Gain: Amount, Rank: Ordered + Plain>(
-  a: Offer<Gain, Rank>,
-  b: Offer<Gain, Rank>,
-) -> Bool {
-  a.rank > b.rank or (a.rank == b.rank and a.index < b.index)
+fn Offer.outranks(self, other: Offer<Gain, Rank>) -> Bool {
+  @rank > other.rank or (@rank == other.rank and @index < other.index)
 }
 
 // A run drops a candidate for good once this is false of its gain.
@@ -32,7 +32,7 @@ fn measure_affordable<Item, Gain: Amount, E>(
 
   claim if succeeds { are_distinct(result) and are_worthwhile(result, cutoff) }
   claim if succeeds {
-    every opening in result { is_fresh(opening.index, opening.gain, candidates, measure) }
+    every opening in result { is_exact(opening.index, opening.gain, candidates, measure) }
   }
 
   claim if succeeds {
@@ -59,7 +59,7 @@ fn measure_affordable<Item, Gain: Amount, E>(
   for index, cost in costs {
     invariant are_distinct(openings) and are_worthwhile(openings, cutoff)
     invariant every opening in openings {
-      is_fresh(opening.index, opening.gain, candidates, measure)
+      is_exact(opening.index, opening.gain, candidates, measure)
     }
 
     invariant every opening in openings {
@@ -106,7 +106,7 @@ fn first_offers<Gain: Amount, Rank: Ordered + Plain>(
   claim if keeps_order(rank) and every opening in openings {
     opening.gain == opening.gain and opening.gain.widened().is_positive()
   } {
-    are_ranked(result.items(), costs, rank) and is_heap(result.items(), is_ahead)
+    are_ranked(result.items(), costs, rank) and is_heap(result.items(), Offer.outranks)
   }
 
   var offers = List<Offer<Gain, Rank>>()
@@ -132,7 +132,7 @@ fn first_offers<Gain: Amount, Rank: Ordered + Plain>(
     offers.push(Offer { index, gain, rank: rank(gain, Int(costs[index])), round: 0 })
   }
 
-  Heap.of(offers, is_ahead)
+  Heap.of(offers, Offer.outranks)
 }
 
 // Measures the leader again until one leads with an exact rank, which no other can then beat. A
@@ -149,7 +149,7 @@ fn pop_best_offer<Item, Gain: Amount, Rank: Ordered + Plain, E>(
 ) -> Pick<Gain>? fails NotANumber | E {
   spec before = old offers.items()
   spec is_in_order =
-    keeps_order(rank) and are_ranked(before, costs, rank) and is_heap(before, is_ahead)
+    keeps_order(rank) and are_ranked(before, costs, rank) and is_heap(before, Offer.outranks)
 
   // The pick and the offers that are left come from those before, and the pick fits and is exact.
   claim if succeeds { offers.size <= before.size - Int(result is not none) }
@@ -166,7 +166,7 @@ fn pop_best_offer<Item, Gain: Amount, Rank: Ordered + Plain, E>(
   claim if succeeds and result is some(pick) {
     (any offer in before {
       offer.index == pick.index and offer.round == round and identical(offer.gain, pick.gain)
-    }) or is_fresh(pick.index, pick.gain, candidates, measure)
+    }) or is_exact(pick.index, pick.gain, candidates, measure)
   }
 
   claim if succeeds and result is some(pick) { cost_at(costs, pick.index) <= room }
@@ -202,7 +202,7 @@ fn pop_best_offer<Item, Gain: Amount, Rank: Ordered + Plain, E>(
   }
 
   claim if succeeds and is_in_order {
-    are_ranked(offers.items(), costs, rank) and is_heap(offers.items(), is_ahead)
+    are_ranked(offers.items(), costs, rank) and is_heap(offers.items(), Offer.outranks)
   }
 
   claim if succeeds and is_in_order and result is some(pick) {
@@ -237,7 +237,7 @@ fn pop_best_offer<Item, Gain: Amount, Rank: Ordered + Plain, E>(
       <= before.size - passes
 
     invariant if is_in_order {
-      are_ranked(offers.items(), costs, rank) and is_heap(offers.items(), is_ahead)
+      are_ranked(offers.items(), costs, rank) and is_heap(offers.items(), Offer.outranks)
     }
 
     invariant every offer in before {
@@ -247,7 +247,7 @@ fn pop_best_offer<Item, Gain: Amount, Rank: Ordered + Plain, E>(
     leader = try offers.peek()
     index = leader.index
     if costs[index] > room {
-      offers.pop(is_ahead)
+      offers.pop(Offer.outranks)
       continue
     }
 
@@ -261,13 +261,13 @@ fn pop_best_offer<Item, Gain: Amount, Rank: Ordered + Plain, E>(
         are_ranked(offers.items().with_item_at(0, offer), costs, rank)
       }
 
-      offers.replace_first(offer, is_ahead)
+      offers.replace_first(offer, Offer.outranks)
     } else {
-      offers.pop(is_ahead)
+      offers.pop(Offer.outranks)
     }
   }
 
-  best = try offers.pop(is_ahead)
+  best = try offers.pop(Offer.outranks)
   Pick { index: best.index, gain: best.gain }
 }
 
@@ -285,16 +285,6 @@ spec fn are_worthwhile_offers<Gain: Amount, Rank: Ordered + Plain>(
   every offer in offers { is_worthwhile(offer.gain, cutoff) }
 }
 
-// The candidate has this gain now.
-spec fn is_fresh<Item, Gain: Amount, E>(
-  index: Size,
-  gain: Gain,
-  candidates: [Item],
-  measure: fn(Item) -> Gain fails E,
-) -> Bool {
-  index < candidates.size and measure(candidates[index]) returns measured and measured == gain
-}
-
 // The offer is one of those `before`, or replaced one of them by a measurement in this round.
 spec fn is_offer_from<Item, Gain: Amount, Rank: Ordered + Plain, E>(
   before: [Offer<Gain, Rank>],
@@ -306,7 +296,7 @@ spec fn is_offer_from<Item, Gain: Amount, Rank: Ordered + Plain, E>(
   (any other in before { identical(other, offer) })
     or (offer.round == round
       and (any other in before { other.index == offer.index })
-      and is_fresh(offer.index, offer.gain, candidates, measure))
+      and is_exact(offer.index, offer.gain, candidates, measure))
 }
 
 spec fn are_ranked<Gain: Amount, Rank: Ordered + Plain>(
@@ -341,7 +331,7 @@ spec fn is_accounted_for<Item, Gain: Amount, Rank: Ordered + Plain, E>(
   cost_at(costs, offer.index) > room
     or (any other in after { identical(other, offer) })
     or (any other in after {
-      other.index == offer.index and is_fresh(other.index, other.gain, candidates, measure)
+      other.index == offer.index and is_exact(other.index, other.gain, candidates, measure)
     })
     or is_dropped(offer.index, cutoff, candidates, measure)
 }

@@ -30,3 +30,29 @@ fn Selection.add_pick<State: Owned, Gain: Plain, Item, E>(
   @picks.push(pick)
   @history = proof_only(@history + [Snapshot { state: @state }])
 }
+
+// The candidate has this gain now.
+spec fn is_exact<Item, Gain: Ordered + Plain, E>(
+  index: Size,
+  gain: Gain,
+  candidates: [Item],
+  measure: fn(Item) -> Gain fails E,
+) -> Bool {
+  index < candidates.size and measure(candidates[index]) returns measured and measured == gain
+}
+
+// Every candidate can be measured, and no gain is NaN.
+spec fn measures_numbers<Item, Gain: Ordered + Plain, E>(
+  candidates: [Item],
+  measure: fn(Item) -> Gain fails E,
+) -> Bool {
+  every item in candidates { measure(item) returns gain and gain == gain }
+}
+
+spec fn measures_nan<Item, Gain: Ordered + Plain, E>(
+  index: Size,
+  candidates: [Item],
+  measure: fn(Item) -> Gain fails E,
+) -> Bool {
+  index < candidates.size and measure(candidates[index]) returns gain and gain != gain
+}

@@ -122,7 +122,7 @@ fn run<Item, State: Owned + Copy, Gain: Amount, Rank: Ordered + Plain, E>(
     // With diminishing returns, the run is greedy so far, and the offers are still upper bounds.
     invariant offers.size <= openings.size - round
     invariant if is_regular {
-      are_ranked(offers.items(), costs, rank) and is_heap(offers.items(), is_ahead)
+      are_ranked(offers.items(), costs, rank) and is_heap(offers.items(), Offer.outranks)
     }
 
     invariant if is_regular and selection.gains_never_rose_from(first, candidates, gain) {

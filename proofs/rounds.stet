@@ -10,7 +10,9 @@ spec fn Selection.is_tracked_by<State, Gain: Ordered + Plain>(
 ) -> Bool {
   bounds.size == count - @picks.size
     and (every bound in bounds { bound.index < count })
-    and every index in 0..count { copies(bounds, index) == Int(@is_left(index, @picks.size)) }
+    and every index in 0..count {
+      bounds_for(bounds, index) == Int(@is_left(index, @picks.size))
+    }
 }
 
 // Each bound is its candidate's gain in the round that measured it.
@@ -41,7 +43,8 @@ spec fn Selection.is_bounded_by<State, Gain: Ordered + Plain, Item, E>(
   }
 }
 
-// After `pop_best`, the bounds are those of the candidates that are left, apart from the best.
+// After `pop_best_bound`, the bounds are those of the candidates that are left, apart from the
+// best.
 proof fn bounds_cover_the_rest<State, Gain: Ordered + Plain>(
   selection: Selection<State, Gain>,
   before: [Bound<Gain>],
@@ -53,7 +56,7 @@ proof fn bounds_cover_the_rest<State, Gain: Ordered + Plain>(
 
   require selection.is_tracked_by(before, count)
   require every index: Size {
-    copies(after, index) + Int(best?.index == index) == copies(before, index)
+    bounds_for(after, index) + Int(best?.index == index) == bounds_for(before, index)
   }
 
   claim if best is some(pick) { pick.index < count and selection.is_left(pick.index, round) }
