@@ -69,6 +69,9 @@ trait Arithmetic: Ordered + Plain {
 // Whole numbers are worked out by hand, in digits of this base. Every Int is less than it.
 const base: i128 = 0x8000_0000_0000_0000
 
+// The sum is `high * base + low`, which may be too large for any type of integer.
+data WholeTotal is Ordered { high: i128, low: i128 }
+
 pub i128 is Arithmetic {
   fn is_positive(self) -> Bool { self > 0 }
 
@@ -83,10 +86,9 @@ pub i128 is Arithmetic {
     (self / cost, Int(first / cost), Int(second / cost))
   }
 
-  // The number of times that the base goes into the sum, and what's left over.
-  fn total(gains: [i128]) -> (i128, i128) {
+  fn total(gains: [i128]) -> WholeTotal {
     claim if every gain in gains { gain > 0 } {
-      result.0 * base + result.1 == gains.sum() and 0 <= result.1 < base
+      result.high * base + result.low == gains.sum() and 0 <= result.low < base
     }
 
     claim never panics
@@ -101,10 +103,10 @@ pub i128 is Arithmetic {
       low += gain % base
     }
 
-    (high + low / base, low % base)
+    WholeTotal { high: high + low / base, low: low % base }
   }
 
-  fn is_clearly_more(total: (i128, i128), other: (i128, i128)) -> Bool { total > other }
+  fn is_clearly_more(total: WholeTotal, other: WholeTotal) -> Bool { total > other }
 }
 
 // The digits are those of `gain / cost`, rounded down.
@@ -118,28 +120,40 @@ spec fn is_floor(quotient: Int, dividend: Int, divisor: Int) -> Bool {
   quotient * divisor <= dividend < (quotient + 1) * divisor
 }
 
+// Dividing floats by this keeps their sum finite, since no list is this long. It's a power of two,
+// so that dividing a large float loses nothing.
+const float_scale = F64(i128(1) << 63)
+
+// A float total is only clearly more than another if it's ahead by over one part in this many.
+const rounding_parts = 1e9
+
+// `scaled_sum` is the sum over `float_scale`, and tells apart the sums that overflow.
+data FloatTotal is Ordered { sum: F64, scaled_sum: F64 }
+
 pub F64 is Arithmetic {
   fn is_positive(self) -> Bool { self > 0.0 }
   fn per(self, cost: Divisor) -> F64 { self / F64(cost) }
 
-  // The sum, and then a scaled one that tells apart the sums that overflow.
-  fn total(gains: [F64]) -> (F64, F64) {
+  fn total(gains: [F64]) -> FloatTotal {
     sum = gains.sum()
-    (sum, if sum.is_finite() { sum / F64(base) } else { gains.sum(gain => gain / F64(base)) })
+    scaled_sum = if sum.is_finite() {
+      sum / float_scale
+    } else {
+      gains.sum(gain => gain / float_scale)
+    }
+
+    FloatTotal { sum, scaled_sum }
   }
 
-  // It has to be more by over a billionth of `other`. Near that line, neither the difference nor
-  // the product is rounded, as `other * 1.000000001` would be. Two infinite totals give a NaN, so
-  // neither is more.
-  fn is_clearly_more(total: (F64, F64), other: (F64, F64)) -> Bool {
-    are_finite = total.0.is_finite() and other.0.is_finite()
-    (sum, other_sum) = if are_finite { (total.0, other.0) } else { (total.1, other.1) }
-    (sum - other_sum) * 1e9 > other_sum
+  fn is_clearly_more(total: FloatTotal, other: FloatTotal) -> Bool {
+    if total.sum.is_finite() and other.sum.is_finite() {
+      is_beyond_rounding(total.sum, other.sum)
+    } else {
+      is_beyond_rounding(total.scaled_sum, other.scaled_sum)
+    }
   }
 }
 
-fn total_of<Wide: Arithmetic>(gains: [Wide]) -> Wide.Total { Wide.total(gains) }
-
-fn is_clearly_more<Wide: Arithmetic>(total: Wide.Total, other: Wide.Total) -> Bool {
-  Wide.is_clearly_more(total, other)
-}
+// Near the line, neither the difference nor the product is rounded, as `other * 1.000000001` would
+// be. Two infinite sums give a NaN, so neither is more.
+fn is_beyond_rounding(sum: F64, other: F64) -> Bool { (sum - other) * rounding_parts > other }

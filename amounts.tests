@@ -45,14 +45,14 @@ fn exact_total(gains: [i128]) -> Integer {
 
 test "totals of whole gains compare as their sums do" (drawn: [List<Positive>; 2]) {
   (a, b) = (drawn[0].map(gain => i128(gain)), drawn[1].map(gain => i128(gain)))
-  expect order_of(total_of(a), total_of(b)) == exact_total(a).compare(exact_total(b))
+  expect order_of(i128.total(a), i128.total(b)) == exact_total(a).compare(exact_total(b))
 }
 
 test "totals carry, and may be too large for the gains' type" {
   most = i128.max_value()
-  expect total_of([base - 1, 1]) == total_of([base])
-  expect total_of([most, most, 2]) > total_of([most, most - 1, 1, 1])
-  expect total_of([1e308, 1.5e308]) > total_of([1e308, 1e308])
-  expect total_of([1e308, 1e308]) > total_of([F64.max_value()])
-  expect total_of([F64.infinity()]) > total_of([1e308, 1e308])
+  expect i128.total([base - 1, 1]) == i128.total([base])
+  expect i128.total([most, most, 2]) > i128.total([most, most - 1, 1, 1])
+  expect F64.total([1e308, 1.5e308]) > F64.total([1e308, 1e308])
+  expect F64.total([1e308, 1e308]) > F64.total([F64.max_value()])
+  expect F64.total([F64.infinity()]) > F64.total([1e308, 1e308])
 }

@@ -7,15 +7,15 @@ part of lazygreedy
 fn is_better<State, Gain: Amount>(a: Run<State, Gain>, b: Run<State, Gain>, first: Size) -> Bool {
   if a.is_enough != b.is_enough { return a.is_enough }
 
-  a_total = total_of(a.selection.picks[first..].map(pick => pick.gain.widened()))
-  b_total = total_of(b.selection.picks[first..].map(pick => pick.gain.widened()))
+  a_total = Gain.Wide.total(a.selection.picks[first..].map(pick => pick.gain.widened()))
+  b_total = Gain.Wide.total(b.selection.picks[first..].map(pick => pick.gain.widened()))
   if a.spent == b.spent { return a_total > b_total }
   if a.is_enough { return a.spent < b.spent }
 
   // The dearer run has to have gained something for the extra that it spent.
   if a.spent > b.spent {
-    is_clearly_more<Gain.Wide>(a_total, b_total)
+    Gain.Wide.is_clearly_more(a_total, b_total)
   } else {
-    not is_clearly_more<Gain.Wide>(b_total, a_total)
+    not Gain.Wide.is_clearly_more(b_total, a_total)
   }
 }

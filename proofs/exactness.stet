@@ -22,8 +22,8 @@ internal proof fn whole_totals_are_exact(a: [i128], b: [i128]) {
   require every gain in a { gain > 0 }
   require every gain in b { gain > 0 }
 
-  claim (total_of(a) > total_of(b)) == (a.sum() > b.sum())
-  claim is_clearly_more<i128>(total_of(a), total_of(b)) == (a.sum() > b.sum())
+  claim (i128.total(a) > i128.total(b)) == (a.sum() > b.sum())
+  claim i128.is_clearly_more(i128.total(a), i128.total(b)) == (a.sum() > b.sum())
 }
 
 proof fn digits_keep_the_order(a: Int, a_cost: Int, a_rate: Int, b: Int, b_cost: Int, b_rate: Int) {
