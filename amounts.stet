@@ -66,6 +66,10 @@ trait Arithmetic: Ordered + Plain {
   is_clearly_more(total: Self.Total, other: Self.Total) -> Bool uses nothing
 }
 
+// Stet can't parse a type with two dots, so `Gain.Wide.Rate` is written as `RateOf<Gain.Wide>`.
+type RateOf<Wide: Arithmetic> = Wide.Rate
+type TotalOf<Wide: Arithmetic> = Wide.Total
+
 // Whole numbers are worked out by hand, in digits of this base. Every Int is less than it.
 const base: i128 = 0x8000_0000_0000_0000
 

@@ -229,7 +229,7 @@ pub fn select_within_until<Item, State: Owned + Copy, Gain: Amount, E>(
     is_enough,
     cutoff,
   )
-  better = if is_better(by_gain, by_value, required.size) { by_gain } else { by_value }
+  better = better_run(by_value, by_gain, required.size)
   better.selection.with_spent(better.spent)
 }
 

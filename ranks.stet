@@ -2,9 +2,6 @@
 
 part of lazygreedy
 
-// The type `Gain.Wide.Rate` has one dot too many for Stet, so it's written `RateOf<Gain.Wide>`.
-type RateOf<Wide: Arithmetic> = Wide.Rate
-
 fn rank_by_value<Gain: Amount>(gain: Gain, cost: Int) -> (Bool, RateOf<Gain.Wide>) {
   value_rank(gain.widened(), cost)
 }
