@@ -69,28 +69,8 @@ pub fn select_within<Item, State: Owned + Copy, Gain: Amount, E>(
       and has_sound_ranks<Gain>()
       and is_threshold(cutoff)
       and result.as_selection().gains_never_rose_from(required.size, candidates, gain) {
-    any costs: List<Cost> {
-      are_costs(costs, candidates, cost)
-        and (result.as_selection().is_greedy_from(
-          required.size,
-          rank_by_value<Gain>,
-          candidates,
-          costs,
-          budget,
-          gain,
-          cutoff,
-        )
-          or result.as_selection().is_greedy_from(
-            required.size,
-            rank_by_gain<Gain>,
-            candidates,
-            costs,
-            budget,
-            gain,
-            cutoff,
-          ))
-        and result.as_selection().left_nothing_to_pick(candidates, costs, budget, gain, cutoff)
-    }
+    result.as_selection()
+      .is_a_greedy_run(candidates, budget, cost, gain, _ => false, cutoff, required.size)
   }
 
   claim if succeeds { is_priced(candidates, budget, cost) }
@@ -151,29 +131,8 @@ pub fn select_within_until<Item, State: Owned + Copy, Gain: Amount, E>(
       and has_sound_ranks<Gain>()
       and is_threshold(cutoff)
       and result.as_selection().gains_never_rose_from(required.size, candidates, gain) {
-    any costs: List<Cost> {
-      are_costs(costs, candidates, cost)
-        and (result.as_selection().is_greedy_from(
-          required.size,
-          rank_by_value<Gain>,
-          candidates,
-          costs,
-          budget,
-          gain,
-          cutoff,
-        )
-          or result.as_selection().is_greedy_from(
-            required.size,
-            rank_by_gain<Gain>,
-            candidates,
-            costs,
-            budget,
-            gain,
-            cutoff,
-          ))
-        and (is_enough(result.state) returns true
-          or result.as_selection().left_nothing_to_pick(candidates, costs, budget, gain, cutoff))
-    }
+    result.as_selection()
+      .is_a_greedy_run(candidates, budget, cost, gain, is_enough, cutoff, required.size)
   }
 
   claim if succeeds { is_priced(candidates, budget, cost) }
@@ -195,18 +154,12 @@ pub fn select_within_until<Item, State: Owned + Copy, Gain: Amount, E>(
   required_picks = pick_required(candidates, required, start, gain, add)
   if is_enough(required_picks.state) { return required_picks.with_spent(required_cost) }
 
-  openings = measure_affordable(
-    candidates,
-    costs,
-    is_required,
-    budget - required_cost,
-    cutoff,
-    item => gain(required_picks.state, item),
-  )
+  problem = Problem { candidates, costs, budget, required_count: required.size }
+  room = budget - required_cost
+  openings =
+    measure_affordable(problem, is_required, room, cutoff, item => gain(required_picks.state, item))
   by_value = run(
-    candidates,
-    costs,
-    budget,
+    problem,
     required_picks,
     required_cost,
     openings,
@@ -217,9 +170,7 @@ pub fn select_within_until<Item, State: Owned + Copy, Gain: Amount, E>(
     cutoff,
   )
   by_gain = run(
-    candidates,
-    costs,
-    budget,
+    problem,
     required_picks,
     required_cost,
     openings,

@@ -159,21 +159,19 @@ spec fn ranks_first<Gain: Amount, Rank: Ordered + Plain>(
 
 // After the required picks, each pick ranks first, of all the worthwhile candidates that were left
 // and fitted at the time.
-spec fn Selection.is_greedy_from<State, Gain: Amount, Rank: Ordered + Plain, Item, E>(
+spec fn Selection.is_greedy_by<State, Gain: Amount, Rank: Ordered + Plain, Item, E>(
   self,
-  required_count: Size,
   rank: fn(Gain, Int) -> Rank,
-  candidates: [Item],
-  costs: [Cost],
-  budget: Int,
+  problem: Problem<Item>,
   gain: fn(State, Item) -> Gain fails E,
   cutoff: fn(Gain) -> Bool,
 ) -> Bool {
+  costs = problem.costs
   @picks.size < @history.size and every round, pick in @picks {
-    every index, item in candidates {
-      if round >= required_count
+    every index, item in problem.candidates {
+      if round >= problem.required_count
           and @is_left(index, round + 1)
-          and total_cost(@picks[..round], costs) + cost_at(costs, index) <= budget
+          and total_cost(@picks[..round], costs) + cost_at(costs, index) <= problem.budget
           and outcome(gain, @history[round].state, item) is some(rival)
           and is_worthwhile(rival, cutoff) {
         ranks_first(pick, index, rival, costs, rank)
@@ -185,16 +183,36 @@ spec fn Selection.is_greedy_from<State, Gain: Amount, Rank: Ordered + Plain, Ite
 // No candidate that's left both fits and is worthwhile.
 spec fn Selection.left_nothing_to_pick<State, Gain: Amount, Item, E>(
   self,
-  candidates: [Item],
-  costs: [Cost],
-  budget: Int,
+  problem: Problem<Item>,
   gain: fn(State, Item) -> Gain fails E,
   cutoff: fn(Gain) -> Bool,
 ) -> Bool {
-  every index, item in candidates {
+  room = problem.budget - total_cost(@picks, problem.costs)
+  every index, item in problem.candidates {
     if @is_left(index, @picks.size) {
-      is_out(index, item, budget - total_cost(@picks, costs), @state, costs, gain, cutoff)
+      is_out(index, item, room, @state, problem.costs, gain, cutoff)
     }
+  }
+}
+
+// The picks after the required ones are those of one of the two runs, had it measured everything
+// for each pick. It only stopped once its state was enough, or there was nothing left to pick.
+spec fn Selection.is_a_greedy_run<State, Gain: Amount, Item, E>(
+  self,
+  candidates: [Item],
+  budget: Int,
+  cost: fn(Item) -> i128 fails E,
+  gain: fn(State, Item) -> Gain fails E,
+  is_enough: fn(State) -> Bool fails E,
+  cutoff: fn(Gain) -> Bool,
+  required_count: Size,
+) -> Bool {
+  any costs: List<Cost> {
+    problem = Problem { candidates, costs, budget, required_count }
+    are_costs(costs, candidates, cost)
+      and (@is_greedy_by(rank_by_value<Gain>, problem, gain, cutoff)
+        or @is_greedy_by(rank_by_gain<Gain>, problem, gain, cutoff))
+      and (is_enough(@state) returns true or @left_nothing_to_pick(problem, gain, cutoff))
   }
 }
 

@@ -18,17 +18,19 @@ fn is_worth_picking<Gain: Amount>(gain: Gain, cutoff: pure fn(Gain) -> Bool uses
   gain.widened().is_positive() and not cutoff(gain)
 }
 
-// Measures the candidates that aren't required and fit in the budget, and lists those that are
-// worth picking next.
+// Measures the candidates that aren't required and fit in `room`, which is what the required ones
+// left of the budget. It lists those that are worth picking next, which both runs open with.
 fn measure_affordable<Item, Gain: Amount, E>(
-  candidates: [Item],
-  costs: [Cost],
+  problem: Problem<Item>,
   is_required: [Bool],
-  budget: Int,
+  room: Int,
   cutoff: pure fn(Gain) -> Bool uses nothing,
   measure: fn(Item) -> Gain fails E,
 ) -> List<Pick<Gain>> fails NotANumber | E {
-  require costs.size == candidates.size, is_required.size == candidates.size
+  require problem.costs.size == problem.candidates.size, is_required.size == problem.candidates.size
+
+  spec candidates = problem.candidates
+  spec costs = problem.costs
 
   claim if succeeds { are_distinct(result) and are_worthwhile(result, cutoff) }
   claim if succeeds {
@@ -37,15 +39,13 @@ fn measure_affordable<Item, Gain: Amount, E>(
 
   claim if succeeds {
     every opening in result {
-      opening.index < costs.size
-        and costs[opening.index] <= budget
-        and not is_required[opening.index]
+      opening.index < costs.size and costs[opening.index] <= room and not is_required[opening.index]
     }
   }
 
   claim if succeeds {
     every index, cost in costs {
-      cost > budget
+      cost > room
         or is_required[index]
         or (any opening in result { opening.index == index })
         or is_dropped(index, cutoff, candidates, measure)
@@ -56,25 +56,25 @@ fn measure_affordable<Item, Gain: Amount, E>(
   claim if fails NotANumber { index } { measures_nan(index, candidates, measure) }
 
   var openings = List<Pick<Gain>>()
-  for index, cost in costs {
+  for index, cost in problem.costs {
     invariant are_distinct(openings) and are_worthwhile(openings, cutoff)
     invariant every opening in openings {
       is_exact(opening.index, opening.gain, candidates, measure)
     }
 
     invariant every opening in openings {
-      opening.index < index and costs[opening.index] <= budget and not is_required[opening.index]
+      opening.index < index and costs[opening.index] <= room and not is_required[opening.index]
     }
 
     invariant every done in 0..index {
-      costs[done] > budget
+      costs[done] > room
         or is_required[done]
         or (any opening in openings { opening.index == done })
         or is_dropped(done, cutoff, candidates, measure)
     }
 
-    if cost > budget or is_required[index] { continue }
-    gain = measure_or_refuse(index, candidates, measure)
+    if cost > room or is_required[index] { continue }
+    gain = measure_or_refuse(index, problem.candidates, measure)
     if is_worth_picking(gain, cutoff) { openings.push(Pick { index, gain }) }
   }
 
@@ -139,14 +139,15 @@ fn first_offers<Gain: Amount, Rank: Ordered + Plain>(
 // leader that doesn't fit in `room` never will, so it's dropped without being measured.
 fn pop_best_offer<Item, Gain: Amount, Rank: Ordered + Plain, E>(
   edit offers: Heap<Offer<Gain, Rank>>,
+  problem: Problem<Item>,
   round: Size,
   room: Int,
   rank: pure fn(Gain, Int) -> Rank uses nothing,
   cutoff: pure fn(Gain) -> Bool uses nothing,
-  candidates: [Item],
-  costs: [Cost],
   measure: fn(Item) -> Gain fails E,
 ) -> Pick<Gain>? fails NotANumber | E {
+  spec candidates = problem.candidates
+  spec costs = problem.costs
   spec before = old offers.items()
   spec is_in_order =
     keeps_order(rank) and are_ranked(before, costs, rank) and is_heap(before, Offer.outranks)
@@ -197,7 +198,7 @@ fn pop_best_offer<Item, Gain: Amount, Rank: Ordered + Plain, E>(
   claim if succeeds {
     every offer in before {
       result?.index == offer.index
-        or is_accounted_for(offer, offers.items(), room, cutoff, candidates, costs, measure)
+        or is_accounted_for(offer, offers.items(), problem, room, cutoff, measure)
     }
   }
 
@@ -241,21 +242,21 @@ fn pop_best_offer<Item, Gain: Amount, Rank: Ordered + Plain, E>(
     }
 
     invariant every offer in before {
-      is_accounted_for(offer, offers.items(), room, cutoff, candidates, costs, measure)
+      is_accounted_for(offer, offers.items(), problem, room, cutoff, measure)
     }
 
     leader = try offers.peek()
     index = leader.index
-    if costs[index] > room {
+    if problem.costs[index] > room {
       offers.pop(Offer.outranks)
       continue
     }
 
     if leader.round == round { break }
 
-    gain = measure_or_refuse(index, candidates, measure)
+    gain = measure_or_refuse(index, problem.candidates, measure)
     if is_worth_picking(gain, cutoff) {
-      offer = Offer { index, gain, rank: rank(gain, Int(costs[index])), round }
+      offer = Offer { index, gain, rank: rank(gain, Int(problem.costs[index])), round }
       prove if is_in_order { offer.rank == rank_at(index, gain, costs, rank) }
       prove if is_in_order {
         are_ranked(offers.items().with_item_at(0, offer), costs, rank)
@@ -322,16 +323,15 @@ spec fn is_dropped<Item, Gain: Amount, E>(
 spec fn is_accounted_for<Item, Gain: Amount, Rank: Ordered + Plain, E>(
   offer: Offer<Gain, Rank>,
   after: [Offer<Gain, Rank>],
+  problem: Problem<Item>,
   room: Int,
   cutoff: fn(Gain) -> Bool,
-  candidates: [Item],
-  costs: [Cost],
   measure: fn(Item) -> Gain fails E,
 ) -> Bool {
-  cost_at(costs, offer.index) > room
+  cost_at(problem.costs, offer.index) > room
     or (any other in after { identical(other, offer) })
     or (any other in after {
-      other.index == offer.index and is_exact(other.index, other.gain, candidates, measure)
+      other.index == offer.index and is_exact(other.index, other.gain, problem.candidates, measure)
     })
-    or is_dropped(offer.index, cutoff, candidates, measure)
+    or is_dropped(offer.index, cutoff, problem.candidates, measure)
 }

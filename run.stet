@@ -2,14 +2,16 @@
 
 part of lazygreedy
 
+// What both runs pick from. The user's functions, such as `gain` and `cutoff`, can't be kept here
+// too, since a closure can only be an argument. So those are still passed one by one.
+type Problem<Item> { candidates: [Item], costs: [Cost], budget: Int, required_count: Size }
+
 data Run<State, Gain> { selection: Selection<State, Gain>, spent: Int, is_enough: Bool }
 
 // Keeps taking the candidate of the highest rank, of those that fit in what's left of the budget.
 // It goes on from the picks in `required_picks`, whose state is known not to be enough.
 fn run<Item, State: Owned + Copy, Gain: Amount, Rank: Ordered + Plain, E>(
-  candidates: [Item],
-  costs: [Cost],
-  budget: Int,
+  problem: Problem<Item>,
   take required_picks: Selection<State, Gain>,
   required_cost: Int,
   openings: [Pick<Gain>],
@@ -19,11 +21,15 @@ fn run<Item, State: Owned + Copy, Gain: Amount, Rank: Ordered + Plain, E>(
   is_enough: fn(State) -> Bool fails E,
   cutoff: pure fn(Gain) -> Bool uses nothing,
 ) -> Run<State, Gain> fails NotANumber | E {
-  require 0 <= required_cost <= budget
+  require 0 <= required_cost <= problem.budget
   proved require required_picks.has_full_history()
+  proved require required_picks.picks.size == problem.required_count
 
+  spec candidates = problem.candidates
+  spec costs = problem.costs
+  spec budget = problem.budget
   spec start = old required_picks
-  spec first = start.picks.size
+  spec first = problem.required_count
 
   // Each claim assumes just what it needs, so that those that don't call the user's functions hold
   // even if the functions have side effects.
@@ -75,16 +81,15 @@ fn run<Item, State: Owned + Copy, Gain: Amount, Rank: Ordered + Plain, E>(
   claim if succeeds
       and is_regular
       and result.selection.gains_never_rose_from(first, candidates, gain) {
-    result.selection.is_greedy_from(first, rank, candidates, costs, budget, gain, cutoff)
-      and (result.is_enough
-        or result.selection.left_nothing_to_pick(candidates, costs, budget, gain, cutoff))
+    result.selection.is_greedy_by(rank, problem, gain, cutoff)
+      and (result.is_enough or result.selection.left_nothing_to_pick(problem, gain, cutoff))
   }
 
   claim if fails { not never_fail(candidates, gain, add, is_enough) }
   claim if fails NotANumber { index } { is_ever_nan(index, candidates, gain) }
 
   var selection = required_picks, spent = required_cost
-  var offers = first_offers(openings, costs, rank)
+  var offers = first_offers(openings, problem.costs, rank)
   for round in 0..openings.size {
     invariant selection.picks.size == first + round
     invariant selection.goes_on_from(start) and selection.has_full_history()
@@ -126,29 +131,28 @@ fn run<Item, State: Owned + Copy, Gain: Amount, Rank: Ordered + Plain, E>(
     }
 
     invariant if is_regular and selection.gains_never_rose_from(first, candidates, gain) {
-      selection.is_greedy_from(first, rank, candidates, costs, budget, gain, cutoff)
-        and selection.is_covered_by(offers.items(), none, candidates, costs, budget, gain, cutoff)
+      selection.is_greedy_by(rank, problem, gain, cutoff)
+        and selection.is_covered_by(offers.items(), none, problem, gain, cutoff)
     }
 
     spec before = selection
-    room = budget - spent
+    room = problem.budget - spent
     best = pop_best_offer(
       edit offers,
+      problem,
       round,
       room,
       rank,
       cutoff,
-      candidates,
-      costs,
       item => gain(selection.state, item),
     )
     prove if is_regular and before.gains_never_rose_from(first, candidates, gain) {
-      before.is_covered_by(offers.items(), best, candidates, costs, budget, gain, cutoff)
+      before.is_covered_by(offers.items(), best, problem, gain, cutoff)
     }
 
     pick = best else break
-    selection.add_pick(pick, candidates, add)
-    cost = Int(costs[pick.index])
+    selection.add_pick(pick, problem.candidates, add)
+    cost = Int(problem.costs[pick.index])
     prove 0 <= spent + cost <= budget  // So the sum can't overflow.
     spent += cost
     proof pick_keeps_the_run_greedy(
@@ -157,12 +161,9 @@ fn run<Item, State: Owned + Copy, Gain: Amount, Rank: Ordered + Plain, E>(
       pick,
       offers.items(),
       rank,
-      candidates,
-      costs,
-      budget,
+      problem,
       gain,
       cutoff,
-      first,
     )
     if is_enough(selection.state) { return Run { selection, spent, is_enough: true } }
   }
