@@ -49,28 +49,27 @@ pub fn select_within<Item, State: Owned + Copy, Gain: Amount, E>(
   required: [Int] = [],
 ) -> BudgetSelection<State, Gain>
     fails NegativeBudget | NegativeCost | BadRequirement | NotANumber | E {
-  claim if succeeds { result.as_selection().begins_with(required) }
+  spec selection = result.as_selection()
+
+  claim if succeeds { selection.begins_with(required) }
   claim if succeeds {
     0 <= result.spent <= budget and result.spent_their_costs(candidates, cost)
   }
 
   claim if succeeds {
-    result.as_selection().runs_from(old start)
-      and result.as_selection().has_true_gains(candidates, gain)
+    selection.runs_from(old start) and selection.has_true_gains(candidates, gain)
   }
 
   claim if succeeds {
-    result.as_selection().has_no_repeats()
-      and result.as_selection().is_worthwhile_from(required.size, cutoff)
+    selection.has_no_repeats() and selection.is_worthwhile_from(required.size, cutoff)
   }
 
-  claim if succeeds { result.as_selection().is_built_by(candidates, add) }
+  claim if succeeds { selection.is_built_by(candidates, add) }
   claim if succeeds
       and has_sound_ranks<Gain>()
       and is_threshold(cutoff)
-      and result.as_selection().gains_never_rose_from(required.size, candidates, gain) {
-    result.as_selection()
-      .is_a_greedy_run(candidates, budget, cost, gain, _ => false, cutoff, required.size)
+      and selection.gains_never_rose_from(required.size, candidates, gain) {
+    selection.is_a_greedy_run(candidates, budget, cost, gain, _ => false, cutoff, required.size)
   }
 
   claim if succeeds { is_priced(candidates, budget, cost) }
@@ -107,32 +106,28 @@ pub fn select_within_until<Item, State: Owned + Copy, Gain: Amount, E>(
   required: [Int] = [],
 ) -> BudgetSelection<State, Gain>
     fails NegativeBudget | NegativeCost | BadRequirement | NotANumber | E {
-  claim if succeeds { result.as_selection().begins_with(required) }
+  spec selection = result.as_selection()
+
+  claim if succeeds { selection.begins_with(required) }
   claim if succeeds {
     0 <= result.spent <= budget and result.spent_their_costs(candidates, cost)
   }
 
   claim if succeeds {
-    result.as_selection().runs_from(old start)
-      and result.as_selection().has_true_gains(candidates, gain)
+    selection.runs_from(old start) and selection.has_true_gains(candidates, gain)
   }
 
   claim if succeeds {
-    result.as_selection().has_no_repeats()
-      and result.as_selection().is_worthwhile_from(required.size, cutoff)
+    selection.has_no_repeats() and selection.is_worthwhile_from(required.size, cutoff)
   }
 
-  claim if succeeds {
-    result.as_selection().picked_only_until_from(required.size, is_enough)
-  }
-
-  claim if succeeds { result.as_selection().is_built_by(candidates, add) }
+  claim if succeeds { selection.picked_only_until_from(required.size, is_enough) }
+  claim if succeeds { selection.is_built_by(candidates, add) }
   claim if succeeds
       and has_sound_ranks<Gain>()
       and is_threshold(cutoff)
-      and result.as_selection().gains_never_rose_from(required.size, candidates, gain) {
-    result.as_selection()
-      .is_a_greedy_run(candidates, budget, cost, gain, is_enough, cutoff, required.size)
+      and selection.gains_never_rose_from(required.size, candidates, gain) {
+    selection.is_a_greedy_run(candidates, budget, cost, gain, is_enough, cutoff, required.size)
   }
 
   claim if succeeds { is_priced(candidates, budget, cost) }
