@@ -145,40 +145,26 @@ pub fn select_within_until<Item, State: Owned + Copy, Gain: Amount, E>(
   if budget < 0 { fail NegativeBudget {} }
   costs = ask_costs(candidates, cost)
   is_required = mark_required(required, candidates.size)
-  required_cost = charge_required(required, costs, budget)
-  required_picks = pick_required(candidates, required, start, gain, add)
-  if is_enough(required_picks.state) { return required_picks.with_spent(required_cost) }
+  spent = charge_required(required, costs, budget)
+  var after_required = Run {
+    selection: pick_required(candidates, required, start, gain, add),
+    spent,
+  }
+
+  after_required.is_enough = is_enough(after_required.selection.state)
+  if after_required.is_enough { return after_required.into_result() }
 
   problem = Problem { candidates, costs, budget, required_count: required.size }
-  room = budget - required_cost
+  state = after_required.selection.state
   openings =
-    measure_affordable(problem, is_required, room, cutoff, item => gain(required_picks.state, item))
-  by_value = run(
-    problem,
-    required_picks,
-    required_cost,
-    openings,
-    rank_by_value<Gain>,
-    gain,
-    add,
-    is_enough,
-    cutoff,
-  )
-  by_gain = run(
-    problem,
-    required_picks,
-    required_cost,
-    openings,
-    rank_by_gain<Gain>,
-    gain,
-    add,
-    is_enough,
-    cutoff,
-  )
-  better = better_run(by_value, by_gain, required.size)
-  better.selection.with_spent(better.spent)
+    measure_affordable(problem, is_required, budget - spent, cutoff, item => gain(state, item))
+  by_value =
+    run(problem, after_required, openings, rank_by_value<Gain>, gain, add, is_enough, cutoff)
+  by_gain = run(problem, after_required, openings, rank_by_gain<Gain>, gain, add, is_enough, cutoff)
+  better_run(by_value, by_gain, required.size).into_result()
 }
 
-fn Selection.with_spent(take self, spent: Int) -> BudgetSelection<State, Gain> {
-  BudgetSelection { picks: @picks, state: @state, spent, history: @history }
+fn Run.into_result(take self) -> BudgetSelection<State, Gain> {
+  Selection { picks, state, history } = take @selection
+  BudgetSelection { picks, state, spent: @spent, history }
 }

@@ -106,7 +106,7 @@ fn first_offers<Gain: Amount, Rank: Ordered + Plain>(
   claim if keeps_order(rank) and every opening in openings {
     opening.gain == opening.gain and opening.gain.widened().is_positive()
   } {
-    are_ranked(result.items(), costs, rank) and is_heap(result.items(), Offer.outranks)
+    are_in_order(result.items(), costs, rank)
   }
 
   var offers = List<Offer<Gain, Rank>>()
@@ -149,8 +149,7 @@ fn pop_best_offer<Item, Gain: Amount, Rank: Ordered + Plain, E>(
   spec candidates = problem.candidates
   spec costs = problem.costs
   spec before = old offers.items()
-  spec is_in_order =
-    keeps_order(rank) and are_ranked(before, costs, rank) and is_heap(before, Offer.outranks)
+  spec is_in_order = keeps_order(rank) and are_in_order(before, costs, rank)
 
   // The pick and the offers that are left come from those before, and the pick fits and is exact.
   claim if succeeds { offers.size <= before.size - Int(result is not none) }
@@ -202,9 +201,7 @@ fn pop_best_offer<Item, Gain: Amount, Rank: Ordered + Plain, E>(
     }
   }
 
-  claim if succeeds and is_in_order {
-    are_ranked(offers.items(), costs, rank) and is_heap(offers.items(), Offer.outranks)
-  }
+  claim if succeeds and is_in_order { are_in_order(offers.items(), costs, rank) }
 
   claim if succeeds and is_in_order and result is some(pick) {
     every offer in offers.items() { ranks_first(pick, offer.index, offer.gain, costs, rank) }
@@ -237,9 +234,7 @@ fn pop_best_offer<Item, Gain: Amount, Rank: Ordered + Plain, E>(
         .count(offer => offer.round != round or cost_at(costs, offer.index) > room)
       <= before.size - passes
 
-    invariant if is_in_order {
-      are_ranked(offers.items(), costs, rank) and is_heap(offers.items(), Offer.outranks)
-    }
+    invariant if is_in_order { are_in_order(offers.items(), costs, rank) }
 
     invariant every offer in before {
       is_accounted_for(offer, offers.items(), problem, room, cutoff, measure)
@@ -306,6 +301,15 @@ spec fn are_ranked<Gain: Amount, Rank: Ordered + Plain>(
   rank: fn(Gain, Int) -> Rank,
 ) -> Bool {
   every offer in offers { offer.rank == rank_at(offer.index, offer.gain, costs, rank) }
+}
+
+// Each offer has the rank that its gain gives it, and they're a heap.
+spec fn are_in_order<Gain: Amount, Rank: Ordered + Plain>(
+  offers: [Offer<Gain, Rank>],
+  costs: [Cost],
+  rank: fn(Gain, Int) -> Rank,
+) -> Bool {
+  are_ranked(offers, costs, rank) and is_heap(offers, Offer.outranks)
 }
 
 spec fn is_dropped<Item, Gain: Amount, E>(

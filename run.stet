@@ -1,4 +1,4 @@
-// One greedy run within a budget.
+// One greedy run within a budget. proofs/runs.stet has the terms of its claims and invariants.
 
 part of lazygreedy
 
@@ -6,14 +6,24 @@ part of lazygreedy
 // too, since a closure can only be an argument. So those are still passed one by one.
 type Problem<Item> { candidates: [Item], costs: [Cost], budget: Int, required_count: Size }
 
-data Run<State, Gain> { selection: Selection<State, Gain>, spent: Int, is_enough: Bool }
+// The picks so far, including the required ones, what they cost, and whether their state is enough.
+data Run<State, Gain> { selection: Selection<State, Gain>, spent: Int, is_enough: Bool = false }
+
+fn Run.add_pick<State: Owned, Gain: Plain, Item, E>(
+  edit self,
+  pick: Pick<Gain>,
+  problem: Problem<Item>,
+  add: fn(edit State, Item) fails E,
+) fails E {
+  @selection.add_pick(pick, problem.candidates, add)
+  @spent += Int(problem.costs[pick.index])
+}
 
 // Keeps taking the candidate of the highest rank, of those that fit in what's left of the budget.
-// It goes on from the picks in `required_picks`, whose state is known not to be enough.
+// `openings` are the candidates that are worth picking after the required ones, with their gains.
 fn run<Item, State: Owned + Copy, Gain: Amount, Rank: Ordered + Plain, E>(
   problem: Problem<Item>,
-  take required_picks: Selection<State, Gain>,
-  required_cost: Int,
+  take after_required: Run<State, Gain>,
   openings: [Pick<Gain>],
   rank: pure fn(Gain, Int) -> Rank uses nothing,
   gain: fn(State, Item) -> Gain fails E,
@@ -21,122 +31,64 @@ fn run<Item, State: Owned + Copy, Gain: Amount, Rank: Ordered + Plain, E>(
   is_enough: fn(State) -> Bool fails E,
   cutoff: pure fn(Gain) -> Bool uses nothing,
 ) -> Run<State, Gain> fails NotANumber | E {
-  require 0 <= required_cost <= problem.budget
-  proved require required_picks.has_full_history()
-  proved require required_picks.picks.size == problem.required_count
-
-  spec candidates = problem.candidates
-  spec costs = problem.costs
-  spec budget = problem.budget
-  spec start = old required_picks
-  spec first = problem.required_count
+  proved require after_required.is_ready_for(problem)
 
   // Each claim assumes just what it needs, so that those that don't call the user's functions hold
   // even if the functions have side effects.
-  spec starts_short = verdict(is_enough, start.state) == false
-  spec are_true = every opening in openings {
-    opening.index < candidates.size
-      and outcome(gain, start.state, candidates[opening.index]) == opening.gain
-  }
-
-  spec starts_true = are_true and start.has_true_gains(candidates, gain)
-  spec starts_distinct = are_distinct(openings)
-    and start.has_no_repeats()
-    and every opening in openings { start.is_left(opening.index, first) }
-
-  spec starts_paid = required_cost == total_cost(start.picks, costs)
-  spec is_regular = keeps_order(rank)
-    and starts_paid
+  spec began_valid = (old after_required).is_valid_with(openings, problem, cutoff)
+  spec began_with_true_gains = (old after_required).has_true_gains_with(openings, problem, gain)
+  spec began_not_enough = verdict(is_enough, (old after_required).selection.state) == false
+  spec began_built_by_add = (old after_required).selection.is_built_by(problem.candidates, add)
+  spec can_be_lazy = began_valid
+    and began_with_true_gains
+    and keeps_order(rank)
     and is_threshold(cutoff)
-    and are_worthwhile(openings, cutoff)
-    and are_true
-    and every index, item in candidates {
-      (any opening in openings { opening.index == index })
-        or not start.is_left(index, first)
-        or is_out(index, item, budget - required_cost, start.state, costs, gain, cutoff)
-    }
+    and (old after_required).overlooks_nothing(openings, problem, gain, cutoff)
 
-  claim if succeeds {
-    result.selection.goes_on_from(start) and result.selection.has_full_history()
+  claim if succeeds { result.goes_on_from(old after_required, problem) }
+  claim if succeeds and began_valid { result.is_valid(problem, cutoff) }
+  claim if succeeds and began_with_true_gains {
+    result.selection.has_true_gains(problem.candidates, gain)
   }
 
-  claim if succeeds { 0 <= result.spent <= budget }
-  claim if succeeds and starts_paid { result.spent == total_cost(result.selection.picks, costs) }
-
-  claim if succeeds and starts_distinct { result.selection.has_no_repeats() }
-  claim if succeeds and are_worthwhile(openings, cutoff) {
-    result.selection.is_worthwhile_from(first, cutoff)
-  }
-
-  claim if succeeds and starts_true { result.selection.has_true_gains(candidates, gain) }
-  claim if succeeds and starts_short {
-    result.selection.picked_only_until_from(first, is_enough)
-      and verdict(is_enough, result.selection.state) == result.is_enough
-  }
-
-  claim if succeeds and start.is_built_by(candidates, add) {
-    result.selection.is_built_by(candidates, add)
-  }
-
-  claim if succeeds
-      and is_regular
-      and result.selection.gains_never_rose_from(first, candidates, gain) {
+  claim if succeeds and began_not_enough { result.heeds(is_enough, problem) }
+  claim if succeeds and began_built_by_add { result.selection.is_built_by(problem.candidates, add) }
+  claim if succeeds and can_be_lazy and result.selection.has_diminishing_returns(problem, gain) {
     result.selection.is_greedy_by(rank, problem, gain, cutoff)
       and (result.is_enough or result.selection.left_nothing_to_pick(problem, gain, cutoff))
   }
 
-  claim if fails { not never_fail(candidates, gain, add, is_enough) }
-  claim if fails NotANumber { index } { is_ever_nan(index, candidates, gain) }
+  claim if fails { not never_fail(problem.candidates, gain, add, is_enough) }
+  claim if fails NotANumber { index } { is_ever_nan(index, problem.candidates, gain) }
 
-  var selection = required_picks, spent = required_cost
+  var so_far = after_required
   var offers = first_offers(openings, problem.costs, rank)
   for round in 0..openings.size {
-    invariant selection.picks.size == first + round
-    invariant selection.goes_on_from(start) and selection.has_full_history()
-    invariant 0 <= spent <= budget
-    invariant if starts_paid { spent == total_cost(selection.picks, costs) }
-    invariant if starts_short {
-      selection.picked_only_until_from(first, is_enough)
-        and verdict(is_enough, selection.state) == false
+    spec selection = so_far.selection
+
+    // What's claimed of the result holds so far.
+    invariant selection.picks.size == problem.required_count + round and not so_far.is_enough
+    invariant so_far.goes_on_from(old after_required, problem)
+    invariant if began_valid { so_far.is_valid(problem, cutoff) }
+    invariant if began_with_true_gains { selection.has_true_gains(problem.candidates, gain) }
+    invariant if began_not_enough { so_far.heeds(is_enough, problem) }
+    invariant if began_built_by_add { selection.is_built_by(problem.candidates, add) }
+
+    // The offers stand for the candidates that could still be picked.
+    invariant are_left_of(openings, offers.items(), round)
+    invariant if began_valid { selection.could_pick_each(offers.items(), cutoff) }
+    invariant if began_with_true_gains and round == 0 {
+      selection.has_exact_offers(offers.items(), problem, gain)
     }
 
-    invariant if starts_distinct {
-      selection.has_no_repeats() and every index: Size {
-        offers_for(offers.items(), index) <= Int(selection.is_left(index, first + round))
-      }
-    }
-
-    invariant if are_worthwhile(openings, cutoff) {
-      selection.is_worthwhile_from(first, cutoff) and are_worthwhile_offers(offers.items(), cutoff)
-    }
-
-    invariant every offer in offers.items() { offer.round == 0 or offer.round < round }
-    invariant if starts_true { selection.has_true_gains(candidates, gain) }
-    invariant if are_true and round == 0 {
-      every offer in offers.items() {
-        offer.index < candidates.size
-          and outcome(gain, selection.state, candidates[offer.index]) == offer.gain
-      }
-    }
-
-    invariant if start.is_built_by(candidates, add) { selection.is_built_by(candidates, add) }
-    invariant every offer in offers.items() {
-      any opening in openings { opening.index == offer.index }
-    }
-
-    // With diminishing returns, the run is greedy so far, and the offers are still upper bounds.
-    invariant offers.size <= openings.size - round
-    invariant if is_regular {
-      are_ranked(offers.items(), costs, rank) and is_heap(offers.items(), Offer.outranks)
-    }
-
-    invariant if is_regular and selection.gains_never_rose_from(first, candidates, gain) {
+    invariant if can_be_lazy { are_in_order(offers.items(), problem.costs, rank) }
+    invariant if can_be_lazy and selection.has_diminishing_returns(problem, gain) {
       selection.is_greedy_by(rank, problem, gain, cutoff)
         and selection.is_covered_by(offers.items(), none, problem, gain, cutoff)
     }
 
     spec before = selection
-    room = problem.budget - spent
+    room = problem.budget - so_far.spent
     best = pop_best_offer(
       edit offers,
       problem,
@@ -144,29 +96,20 @@ fn run<Item, State: Owned + Copy, Gain: Amount, Rank: Ordered + Plain, E>(
       room,
       rank,
       cutoff,
-      item => gain(selection.state, item),
+      item => gain(so_far.selection.state, item),
     )
-    prove if is_regular and before.gains_never_rose_from(first, candidates, gain) {
+    prove if can_be_lazy and before.has_diminishing_returns(problem, gain) {
       before.is_covered_by(offers.items(), best, problem, gain, cutoff)
     }
 
     pick = best else break
-    selection.add_pick(pick, problem.candidates, add)
-    cost = Int(problem.costs[pick.index])
-    prove 0 <= spent + cost <= budget  // So the sum can't overflow.
-    spent += cost
-    proof pick_keeps_the_run_greedy(
-      before,
-      selection,
-      pick,
-      offers.items(),
-      rank,
-      problem,
-      gain,
-      cutoff,
-    )
-    if is_enough(selection.state) { return Run { selection, spent, is_enough: true } }
+    so_far.add_pick(pick, problem, add)
+    spec after = so_far.selection
+    proof pick_keeps_it_greedy(before, after, pick, offers.items(), rank, problem, gain, cutoff)
+
+    so_far.is_enough = is_enough(so_far.selection.state)
+    if so_far.is_enough { break }
   }
 
-  Run { selection, spent, is_enough: false }
+  so_far
 }
