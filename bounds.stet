@@ -79,6 +79,11 @@ fn pop_best_bound<Item, Gain: Ordered + Plain, E>(
     every bound in bounds.items() { is_bound_from(before, bound, round, candidates, measure) }
   }
 
+  // This doesn't call `measure`, so unlike the claims around it, it holds if that has side effects.
+  claim if succeeds and every bound in before { bound.round <= round } {
+    every bound in bounds.items() { bound.round <= round }
+  }
+
   claim if succeeds and result is some(pick) {
     is_bound_from(
       before,
@@ -111,6 +116,10 @@ fn pop_best_bound<Item, Gain: Ordered + Plain, E>(
 
     invariant every bound in bounds.items() {
       is_bound_from(before, bound, round, candidates, measure)
+    }
+
+    invariant if every bound in before { bound.round <= round } {
+      every bound in bounds.items() { bound.round <= round }
     }
 
     invariant bounds.items().count(bound => bound.round != round) <= before.size - measured

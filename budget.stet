@@ -158,10 +158,15 @@ pub fn select_within_until<Item, State: Owned + Copy, Gain: Amount, E>(
   state = after_required.selection.state
   openings =
     measure_affordable(problem, is_required, budget - spent, cutoff, item => gain(state, item))
+  prove after_required.is_valid_with(openings, problem, cutoff)
+
   by_value =
     run(problem, after_required, openings, rank_by_value<Gain>, gain, add, is_enough, cutoff)
   by_gain = run(problem, after_required, openings, rank_by_gain<Gain>, gain, add, is_enough, cutoff)
-  better_run(by_value, by_gain, required.size).into_result()
+  better = better_run(by_value, by_gain, required.size)
+  prove better.is_valid(problem, cutoff)
+  proof total_cost_is_as_asked(better.selection.picks, costs, candidates, cost)
+  better.into_result()
 }
 
 fn Run.into_result(take self) -> BudgetSelection<State, Gain> {

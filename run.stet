@@ -9,16 +9,6 @@ type Problem<Item> { candidates: [Item], costs: [Cost], budget: Int, required_co
 // The picks so far, including the required ones, what they cost, and whether their state is enough.
 data Run<State, Gain> { selection: Selection<State, Gain>, spent: Int, is_enough: Bool = false }
 
-fn Run.add_pick<State: Owned, Gain: Plain, Item, E>(
-  edit self,
-  pick: Pick<Gain>,
-  problem: Problem<Item>,
-  add: fn(edit State, Item) fails E,
-) fails E {
-  @selection.add_pick(pick, problem.candidates, add)
-  @spent += Int(problem.costs[pick.index])
-}
-
 // Keeps taking the candidate of the highest rank, of those that fit in what's left of the budget.
 // `openings` are the candidates that are worth picking after the required ones, with their gains.
 fn run<Item, State: Owned + Copy, Gain: Amount, Rank: Ordered + Plain, E>(
@@ -103,7 +93,11 @@ fn run<Item, State: Owned + Copy, Gain: Amount, Rank: Ordered + Plain, E>(
     }
 
     pick = best else break
-    so_far.add_pick(pick, problem, add)
+    so_far.selection.add_pick(pick, problem.candidates, add)
+    cost = Int(problem.costs[pick.index])
+    prove 0 <= so_far.spent + cost <= problem.budget  // So the sum can't overflow.
+    so_far.spent += cost
+
     spec after = so_far.selection
     proof pick_keeps_it_greedy(before, after, pick, offers.items(), rank, problem, gain, cutoff)
 
