@@ -131,7 +131,7 @@ const float_scale = F64(i128(1) << 63)
 // A float total is only clearly more than another if it's ahead by over one part in this many.
 const rounding_parts = 1e9
 
-// `scaled_sum` is the sum over `float_scale`, and tells apart the sums that overflow.
+// `scaled_sum` is the sum divided by `float_scale`, and tells apart the sums that overflow.
 data FloatTotal is Ordered { sum: F64, scaled_sum: F64 }
 
 pub F64 is Arithmetic {

@@ -8,14 +8,6 @@ spec fn BudgetSelection.as_selection(self) -> Selection<State, Gain> {
   Selection { picks: @picks, state: @state, history: @history }
 }
 
-// It has the picks and the history of `earlier`, and perhaps more after them.
-spec fn Selection.goes_on_from(self, earlier: Selection<State, Gain>) -> Bool {
-  earlier.picks.size <= @picks.size
-    and earlier.history.size <= @history.size
-    and (every round, pick in earlier.picks { identical(@picks[round], pick) })
-    and every round, snapshot in earlier.history { identical(@history[round], snapshot) }
-}
-
 // The first picks are the required candidates, in order.
 spec fn Selection.begins_with(self, required: [Int]) -> Bool {
   required.size <= @picks.size and every round, index in required { @picks[round].index == index }

@@ -18,14 +18,3 @@ fn ask_costs<Item, E>(candidates: [Item], cost: fn(Item) -> i128 fails E) -> Lis
 
   costs
 }
-
-proof fn total_cost_is_as_asked<Item, Gain, E>(
-  picks: [Pick<Gain>],
-  costs: [Cost],
-  candidates: [Item],
-  cost: fn(Item) -> i128 fails E,
-) {
-  claim if are_costs(costs, candidates, cost) {
-    total_cost(picks, costs) == picks.sum(pick => asked_cost(candidates, cost, pick.index))
-  }
-}

@@ -14,6 +14,7 @@ part ranks
 part required
 part rules
 part run
+part proofs/costs
 part proofs/cutoffs
 part proofs/exactness
 part proofs/ranks

@@ -1,5 +1,6 @@
-// The terms that the claims in lazygreedy.stet and proved.stet use. The claims about a budget share
-// many of them, and have more in budget_rules.stet. None of this is built.
+// The terms of the claims on `select` and `select_until`. The claims about a budget share many of
+// them, and have more in budget_rules.stet. Terms that only a private function's claims use are
+// mostly beside it, or in proofs/. None of this is built.
 
 part of lazygreedy
 

@@ -1,4 +1,5 @@
-// One greedy run within a budget. proofs/runs.stet has the terms of its claims and invariants.
+// One greedy run within a budget. Most of this file is proof, whose terms are in proofs/runs.stet.
+// `stet doc run.stet --code` prints just the code.
 
 part of lazygreedy
 
@@ -23,8 +24,8 @@ fn run<Item, State: Owned + Copy, Gain: Amount, Rank: Ordered + Plain, E>(
 ) -> Run<State, Gain> fails NotANumber | E {
   proved require after_required.is_ready_for(problem)
 
-  // Each claim assumes just what it needs, so that those that don't call the user's functions hold
-  // even if the functions have side effects.
+  // These are kept apart, so that the claims that don't call the user's functions hold even if the
+  // functions have side effects.
   spec began_valid = (old after_required).is_valid_with(openings, problem, cutoff)
   spec began_with_true_gains = (old after_required).has_true_gains_with(openings, problem, gain)
   spec began_not_enough = verdict(is_enough, (old after_required).selection.state) == false

@@ -10,7 +10,15 @@ spec fn Run.is_ready_for<State, Gain, Item>(self, problem: Problem<Item>) -> Boo
     and not @is_enough
 }
 
-// It has the picks of `earlier` and perhaps more, and is still within the budget.
+// It has the picks and the history of `earlier`, and perhaps more after them.
+spec fn Selection.goes_on_from(self, earlier: Selection<State, Gain>) -> Bool {
+  earlier.picks.size <= @picks.size
+    and earlier.history.size <= @history.size
+    and (every round, pick in earlier.picks { identical(@picks[round], pick) })
+    and every round, snapshot in earlier.history { identical(@history[round], snapshot) }
+}
+
+// The same of a run, which is also still within the budget.
 spec fn Run.goes_on_from<State, Gain, Item>(
   self,
   earlier: Run<State, Gain>,
