@@ -1,4 +1,5 @@
-// The steps of making a pick, which all the calls share.
+// The steps of making a pick, which all the calls share. The two that run in loops are `inline`,
+// since test/scale.stet takes more instructions otherwise.
 
 part of lazygreedy
 
@@ -8,7 +9,7 @@ fn empty_selection<State: Owned, Gain>(take start: State) -> Selection<State, Ga
 
 // Every measurement goes through this, so a NaN gets no further. It has no place in any order, and
 // in a heap it could hide the best candidate.
-fn measure_or_refuse<Item, Gain: Ordered + Plain, E>(
+inline fn measure_or_refuse<Item, Gain: Ordered + Plain, E>(
   index: Size,
   candidates: [Item],
   measure: fn(Item) -> Gain fails E,
@@ -20,7 +21,7 @@ fn measure_or_refuse<Item, Gain: Ordered + Plain, E>(
   gain
 }
 
-fn Selection.add_pick<State: Owned, Gain: Plain, Item, E>(
+inline fn Selection.add_pick<State: Owned, Gain: Plain, Item, E>(
   edit self,
   pick: Pick<Gain>,
   candidates: [Item],
